@@ -1,0 +1,47 @@
+// The colors of the night, and helpers for drawing with them.
+import extra/tui { Color, Frame, Run, Style }
+
+pub const columns = 80
+pub const rows = 24
+
+// The game paints its own background, so that it's night on a light terminal too.
+const night_sky = Color.numbered(233)
+
+pub table Ink | number: u8 | is_bold: Bool {
+  plain       | 252        | false
+  heading     | 222        | true
+  faint       | 245        | false
+  earth       | 137        | false
+  straw       | 186        | false
+  husks       | 180        | false
+  log         | 130        | false
+  flame       | 220        | true
+  glow        | 202        | true
+}
+
+fn Ink.style(self) -> Style {
+  Style { color: :numbered(@number), background: night_sky, bold: @is_bold }
+}
+
+pub fn put(edit frame: Frame, column: Int, row: Int, text: Str, ink: Ink = :plain) {
+  frame.put(column, row, text, ink.style())
+}
+
+pub fn put_centered(edit frame: Frame, middle: Int, row: Int, text: Str, ink: Ink = :plain) {
+  put(edit frame, middle - tui.display_width(text) / 2, row, text, ink)
+}
+
+// Writes a row of keys, each followed by what it does.
+pub fn put_keys(edit frame: Frame, row: Int, keys: [(Str, Str)]) {
+  put(edit frame, 0, row, " ")
+  for (key, meaning) in keys {
+    frame.append(key, Ink.heading.style())
+    frame.append(" {meaning}  ", Ink.faint.style())
+  }
+}
+
+pub fn blank(size: (Int, Int)) -> Frame {
+  var frame = Frame.new(size)
+  for row in 0..frame.rows { put(edit frame, 0, row, " ".repeat(frame.columns)) }
+  frame
+}

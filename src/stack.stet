@@ -1,0 +1,128 @@
+// The stack of fuel under the pot, and how fire spreads through it.
+
+pub const width = 7
+pub const height = 3
+
+pub type Column = Int where 0 <= it < width
+pub type Heat = Int where 0 <= it <= 4
+
+// A log gives 18 heat in all and needs 20, so one log can't light the next without help.
+pub table Fuel | heat_to_catch: u8 | heat: Heat | burn_turns: u8 {
+  straw        | 2                 | 4          | 2
+  husks        | 6                 | 2          | 6
+  log          | 20                | 3          | 6
+}
+
+pub type Piece = unlit(fuel: Fuel, warmth: u8) | burning(fuel: Fuel, turns_left: u8)
+
+// Returns the heat that this piece gives in a turn, both to the pot and to each of its neighbors.
+pub fn Piece.heat(self) -> Heat {
+  claim (result == 0) == (self is :unlit(_, _))
+
+  match self {
+    :unlit(_, _) => 0
+    :burning(fuel, _) => fuel.heat
+  }
+}
+
+// Returns this piece a turn later, or none if it has burned away.
+fn Piece.after_turn(self, given: u8) -> Piece? {
+  // Warmth is all the heat that a piece has been given since it was last left cold.
+  claim if self is :unlit(fuel, warmth) {
+    if given == 0 {
+      result == :unlit(fuel, 0)
+    } else if warmth + given < fuel.heat_to_catch {
+      result is some(:unlit(same, warmer)) and same == fuel and warmer == warmth + given
+    } else {
+      result == :burning(fuel, fuel.burn_turns)
+    }
+  }
+
+  match self {
+    :unlit(fuel, _) if given == 0 => :unlit(fuel, 0)
+    :unlit(fuel, warmth) if Int(warmth) + given < fuel.heat_to_catch => :unlit(fuel, warmth + given)
+    :unlit(fuel, _) => :burning(fuel, fuel.burn_turns)
+    :burning(fuel, turns_left) => if turns_left > 1 { :burning(fuel, turns_left - 1) } else { none }
+  }
+}
+
+// One column's pieces, from the ground up.
+pub type Pile = List<Piece> where it.size <= height
+
+pub data Stack { piles: [Pile; width] }
+
+pub fn Stack.empty() -> Stack { Stack { piles: [[], [], [], [], [], [], []] } }
+
+// The fire that Grandmother leaves. It shows a pattern that a new player can carry on.
+pub fn Stack.first() -> Stack {
+  var stack = Stack.empty()
+  stack.piles[0] = [:burning(:log, Fuel.log.burn_turns), :burning(:husks, Fuel.husks.burn_turns)]
+  stack.piles[1] = [:unlit(:log, 0), :unlit(:husks, 0)]
+  stack
+}
+
+// Returns the heat that the whole fire gives the pot in a turn.
+pub fn Stack.heat(self) -> Int { @piles.sum(pile => pile.sum(piece => Int(piece.heat()))) }
+
+pub fn Stack.is_out(self) -> Bool { @piles.all(pile => pile.all(piece => piece is :unlit(_, _))) }
+
+fn Stack.heat_from(self, column: Int, level: Int) -> Heat {
+  if @piles.get(column) is some(pile) and pile.get(level) is some(piece) { piece.heat() } else { 0 }
+}
+
+// The heat of all the pieces that are one step from a place, across or up and down.
+spec fn heat_from_neighbors(stack: Stack, column: Int, level: Int) -> Int {
+  range_list(0, width).sum(x => range_list(0, height).sum(y => {
+    is_neighbor = (x - column).abs() + (y - level).abs() == 1
+    if is_neighbor and y < stack.piles[x].size { stack.piles[x][y].heat() } else { 0 }
+  }))
+}
+
+// Returns the heat that a place gets from the pieces beside, above and below it.
+fn Stack.heat_given_to(self, column: Column, level: Size) -> u8 {
+  claim result == heat_from_neighbors(self, column, level)
+
+  beside = @heat_from(column - 1, level) + @heat_from(column + 1, level)
+  u8(beside + @heat_from(column, level - 1) + @heat_from(column, level + 1))
+}
+
+fn Stack.piece_after_turn(self, column: Column, level: Size) -> Piece? {
+  require level < @piles[column].size
+
+  @piles[column][level].after_turn(@heat_given_to(column, level))
+}
+
+// What a turn leaves of the lowest `count` pieces in a column.
+spec fn survivors(stack: Stack, column: Column, count: Int) -> [Piece] {
+  if not 0 < count <= stack.piles[column].size { return [] }
+  below = survivors(stack, column, count - 1)
+  if stack.piece_after_turn(column, count - 1) is some(piece) { below + [piece] } else { below }
+}
+
+// Whatever rested on a piece that has burned away drops down.
+fn Stack.pile_after_turn(self, column: Column) -> Pile {
+  claim result == survivors(self, column, @piles[column].size)
+
+  var pile = List<Piece>()
+  for level in 0..@piles[column].size {
+    invariant pile == survivors(self, column, level)
+
+    if @piece_after_turn(column, level) is some(piece) { pile.push(piece) }
+  }
+
+  pile
+}
+
+// Every piece is heated by the stack as it stood when the turn began.
+pub fn Stack.after_turn(self) -> Stack {
+  claim every column in 0..width {
+    result.piles[column] == survivors(self, column, @piles[column].size)
+  }
+
+  // Fire never starts by itself.
+  claim if @is_out() { result.is_out() }
+
+  var next = Stack.empty()
+  for column in 0..width { next.piles[column] = @pile_after_turn(column) }
+  next
+}
