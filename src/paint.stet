@@ -16,6 +16,9 @@ pub table Ink | number: u8 | is_bold: Bool {
   husks       | 180        | false
   log         | 130        | false
   flame       | 220        | true
+  good        | 114        | true
+  cold        | 74         | false
+  danger      | 203        | true
   glow        | 202        | true
 }
 
@@ -27,6 +30,9 @@ pub fn put(edit frame: Frame, column: Int, row: Int, text: Str, ink: Ink = :plai
   frame.put(column, row, text, ink.style())
 }
 
+// Carries on from where the last text ended.
+pub fn add(edit frame: Frame, text: Str, ink: Ink = :plain) { frame.append(text, ink.style()) }
+
 pub fn put_centered(edit frame: Frame, middle: Int, row: Int, text: Str, ink: Ink = :plain) {
   put(edit frame, middle - tui.display_width(text) / 2, row, text, ink)
 }
@@ -35,8 +41,8 @@ pub fn put_centered(edit frame: Frame, middle: Int, row: Int, text: Str, ink: In
 pub fn put_keys(edit frame: Frame, row: Int, keys: [(Str, Str)]) {
   put(edit frame, 0, row, " ")
   for (key, meaning) in keys {
-    frame.append(key, Ink.heading.style())
-    frame.append(" {meaning}  ", Ink.faint.style())
+    add(edit frame, key, :heading)
+    add(edit frame, " {meaning}  ", :faint)
   }
 }
 

@@ -3,6 +3,7 @@ import extra/term_ui as ui
 import extra/tui { Frame }
 import ./app { App }
 import ./paint { put, put_keys }
+import ./status_view
 import ./yard_view
 
 // Flames flicker at this pace. The night itself only moves when the player spends a turn.
@@ -35,7 +36,8 @@ fn draw_centered(edit window: Frame, app: App, beat: Size) {
 }
 
 fn draw(edit frame: Frame, app: App, beat: Size) {
-  put(edit frame, 1, 0, "Heat {app.stack.heat()}", :heading)
-  yard_view.draw_stack(edit frame, app.stack, beat)
+  status_view.draw(edit frame, app.hearth)
+  yard_view.draw_pot(edit frame, app.hearth, beat)
+  yard_view.draw_stack(edit frame, app.hearth.stack, beat)
   put_keys(edit frame, 23, [("Space", "wait"), ("q", "quit")])
 }

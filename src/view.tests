@@ -17,6 +17,12 @@ test "the fire burns down a turn at a time" {
   expect screen_after("  ").contains("log4")
 }
 
+test "the forecast counts down, and says when the simmer has stopped" {
+  expect screen_after("").contains("Simmers 12 turns, then it is too cool")
+  expect screen_after(" ".repeat(11)).contains("Simmers 1 turn,")
+  expect screen_after(" ".repeat(12)).contains("No simmer! The pot is too cool.")
+}
+
 test "a window that's too small says so" {
   var app = App.new()
   expect render(edit app, "", each((79, 24), (80, 23))).contains("at least 80 by 24")

@@ -1,5 +1,6 @@
 // Draws the yard at home.
 import extra/tui { Frame }
+import ./hearth { Hearth, Pot }
 import ./paint { Ink, put, put_centered }
 import ./stack { Fuel, Piece, Stack }
 
@@ -13,6 +14,33 @@ table unlit_look(fuel: Fuel) -> (Str, Ink) {
 }
 
 const flames: [Str; 3] = ["(^)^^(", ")^(^)^", "^)^(^)"]
+
+const pot_picture: [Str; 5] = [
+  `          ___________.-^-.___________          `,
+  `    o====(___________________________)====o    `,
+  `         |                           |         `,
+  `         |                           |         `,
+  `          \_________________________/          `,
+]
+
+table steam(pot: Pot) -> (Str, Str) {
+  :too_cool     => ("", "")
+  :simmering    => ("(     )     (     )", ")     (     )     (")
+  :boiling_over => ("o (O) ° o (O) o ° (O) o ° o", "° o (O) ° o (O) o ° (O) o °")
+  :scorching    => ("%  #  %  #  %  #  %", "#  %  #  %  #  %  #")
+}
+
+// The pot is cut away to show the cakes. The water is two rows deep when it's full.
+pub fn draw_pot(edit frame: Frame, now: Hearth, beat: Size) {
+  (even, odd) = steam(now.pot())
+  steam_ink = if now.pot() is :simmering { Ink.plain } else { Ink.danger }
+  put_centered(edit frame, 25, 3, if beat % 2 == 0 { even } else { odd }, steam_ink)
+  for row, line in pot_picture { put(edit frame, 2, 4 + row, line, :faint) }
+
+  if now.water > hearth.full_pot / 2 { put(edit frame, 12, 6, "~".repeat(27), :cold) }
+  if now.water > 0 { put(edit frame, 12, 7, "~".repeat(27), :cold) }
+  for cake in 0..5 { put(edit frame, 14 + 5 * cake, 7, "[#]", :good) }
+}
 
 fn left_of(column: Int) -> Int { 1 + column * pile_spacing }
 

@@ -1,0 +1,52 @@
+// Draws the rows at the top of the screen, which say how the pot is doing.
+import extra/tui { Frame }
+import ./hearth { Hearth, Pot }
+import ./paint { Ink, put }
+
+// The chart looks far enough ahead to show the end of the longest simmer.
+const chart_turns = hearth.full_pot + 4
+const chart_bars: [Str; 7] = ["▁", "▂", "▃", "▄", "▅", "▆", "▇"]
+
+pub table pot_ink(pot: Pot) -> Ink {
+  :too_cool     => :cold
+  :simmering    => :good
+  :boiling_over => :danger
+  :scorching    => :danger
+}
+
+table trouble(pot: Pot) -> Str {
+  :too_cool     => "is too cool"
+  :simmering    => "simmers"
+  :boiling_over => "boils over"
+  :scorching    => "boils dry"
+}
+
+// Draws a bar for each coming turn. Its height is the heat, and its color is what the pot does.
+fn draw_heat_chart(edit frame: Frame, left: Int, row: Int, now: Hearth) {
+  var future = now
+  for turn in 0..chart_turns {
+    heat = future.stack.heat()
+    bar = if heat == 0 { "·" } else { chart_bars.get(heat / 2) else "█" }
+    put(edit frame, left + turn, row, bar, pot_ink(future.pot()))
+    future = future.after_turn()
+  }
+}
+
+fn draw_forecast(edit frame: Frame, now: Hearth) {
+  forecast = now.forecast()
+  if forecast.turns == 0 {
+    put(edit frame, 1, 1, "No simmer! The pot {trouble(forecast.ending)}.", :danger)
+    return
+  }
+
+  put(edit frame, 1, 1, "Simmers {forecast.turns.with_noun("turn", "turns")}", :good)
+  paint.add(edit frame, ", then it {trouble(forecast.ending)}", :faint)
+}
+
+pub fn draw(edit frame: Frame, now: Hearth) {
+  put(edit frame, 43, 0, "Water {now.water}", :cold)
+  paint.add(edit frame, "  Heat {now.stack.heat()}", pot_ink(now.pot()))
+  paint.add(edit frame, " (simmer {hearth.min_simmer_heat}-{hearth.max_simmer_heat})", :faint)
+  draw_forecast(edit frame, now)
+  draw_heat_chart(edit frame, 43, 1, now)
+}
