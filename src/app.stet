@@ -1,17 +1,16 @@
 // The state of the interface, and what each key does. Nothing here draws.
 import extra/tui { Key }
-import ./hearth { Hearth }
-import ./stack { Stack }
+import ./night { Night }
 
-pub data App { hearth: Hearth, has_quit: Bool = false }
+pub data App { night: Night, has_quit: Bool = false }
 
-pub fn App.new() -> App {
-  App { hearth: Hearth { stack: Stack.first(), water: hearth.full_pot } }
-}
+pub fn App.new() -> App { App { night: Night.new() } }
 
 pub fn App.press(edit self, key: Key) {
   match key {
-    :char(' ') => @hearth = @hearth.after_turn()
+    :char(' ') => if not @night.is_over() {
+      @night.act(:wait) catch _ {}
+    }
     :char('q') => @has_quit = true
     else => {}
   }

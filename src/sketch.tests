@@ -1,5 +1,5 @@
 // A short way to write a stack in a test. Each word is a pile from the ground up, with s for straw,
-// h for husks and l for a log. A capital is alight, and - is an empty pile.
+// h for husks and l for a log. A capital is alight, E is an ember, and - is an empty pile.
 import ./stack { Fuel, Piece, Stack }
 
 pub table fuel_of(letter: u8) -> Fuel {
@@ -25,6 +25,7 @@ fn letter_of(piece: Piece) -> Text {
   match piece {
     :unlit(fuel, _) => fuel.name[..1]
     :burning(fuel, _) => fuel.name[..1].upper_ascii()
+    :ember(_) => "E"
   }
 }
 

@@ -13,7 +13,14 @@ pub table Fuel | heat_to_catch: u8 | heat: Heat | burn_turns: u8 {
   log          | 20                | 3          | 6
 }
 
-pub type Piece = unlit(fuel: Fuel, warmth: u8) | burning(fuel: Fuel, turns_left: u8)
+pub type Piece =
+  | unlit(fuel: Fuel, warmth: u8)
+  | burning(fuel: Fuel, turns_left: u8)
+  | ember(turns_left: u8)
+
+// An ember from the kitchen stove has just enough heat in it to light husks.
+pub const ember_turns = 3
+const ember_heat = 2
 
 // Returns the heat that this piece gives in a turn, both to the pot and to each of its neighbors.
 pub fn Piece.heat(self) -> Heat {
@@ -22,6 +29,7 @@ pub fn Piece.heat(self) -> Heat {
   match self {
     :unlit(_, _) => 0
     :burning(fuel, _) => fuel.heat
+    :ember(_) => ember_heat
   }
 }
 
@@ -43,6 +51,7 @@ fn Piece.after_turn(self, given: u8) -> Piece? {
     :unlit(fuel, warmth) if Int(warmth) + given < fuel.heat_to_catch => :unlit(fuel, warmth + given)
     :unlit(fuel, _) => :burning(fuel, fuel.burn_turns)
     :burning(fuel, turns_left) => if turns_left > 1 { :burning(fuel, turns_left - 1) } else { none }
+    :ember(turns_left) => if turns_left > 1 { :ember(turns_left - 1) } else { none }
   }
 }
 
@@ -59,6 +68,36 @@ pub fn Stack.first() -> Stack {
   stack.piles[0] = [:burning(:log, Fuel.log.burn_turns), :burning(:husks, Fuel.husks.burn_turns)]
   stack.piles[1] = [:unlit(:log, 0), :unlit(:husks, 0)]
   stack
+}
+
+pub fn Stack.has_room(self, column: Column) -> Bool { @piles[column].size < height }
+
+pub fn Stack.top(self, column: Column) -> Piece? { @piles[column].last() }
+
+spec fn is_unlit(piece: Piece, fuel: Fuel) -> Bool { piece is :unlit(kind, _) and kind == fuel }
+
+pub spec fn unlit_count(stack: Stack, fuel: Fuel) -> Int {
+  stack.piles.sum(pile => pile.count(piece => is_unlit(piece, fuel)))
+}
+
+pub fn Stack.push(edit self, column: Column, piece: Piece) {
+  require @has_room(column)
+  claim every fuel: Fuel {
+    unlit_count(self, fuel)
+      == unlit_count(old self, fuel) + if is_unlit(piece, fuel) { 1 } else { 0 }
+  }
+
+  @piles[column].push(piece)
+}
+
+pub fn Stack.pop(edit self, column: Column) -> Piece {
+  require not @piles[column].is_empty()
+  claim every fuel: Fuel {
+    unlit_count(self, fuel)
+      == unlit_count(old self, fuel) - if is_unlit(result, fuel) { 1 } else { 0 }
+  }
+
+  @piles[column].pop() else panic("the pile isn't empty")
 }
 
 // Returns the heat that the whole fire gives the pot in a turn.

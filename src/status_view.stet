@@ -1,6 +1,8 @@
 // Draws the rows at the top of the screen, which say how the pot is doing.
 import extra/tui { Frame }
+import ./clock
 import ./hearth { Hearth, Pot }
+import ./night { Night }
 import ./paint { Ink, put }
 
 // The chart looks far enough ahead to show the end of the longest simmer.
@@ -39,11 +41,15 @@ fn draw_forecast(edit frame: Frame, now: Hearth) {
     return
   }
 
-  put(edit frame, 1, 1, "Simmers {forecast.turns.with_noun("turn", "turns")}", :good)
+  put(edit frame, 1, 1, "Simmers {clock.turns(forecast.turns)}", :good)
   paint.add(edit frame, ", then it {trouble(forecast.ending)}", :faint)
 }
 
-pub fn draw(edit frame: Frame, now: Hearth) {
+pub fn draw(edit frame: Frame, tonight: Night) {
+  now = tonight.hearth
+  put(edit frame, 1, 0, clock.time_of(tonight.turn), :heading)
+  paint.add(edit frame, "  Dawn in {clock.dawn - tonight.turn}", :faint)
+  put(edit frame, 22, 0, "Cooked {tonight.cooked}/{night.turns_to_cook}")
   put(edit frame, 43, 0, "Water {now.water}", :cold)
   paint.add(edit frame, "  Heat {now.stack.heat()}", pot_ink(now.pot()))
   paint.add(edit frame, " (simmer {hearth.min_simmer_heat}-{hearth.max_simmer_heat})", :faint)

@@ -36,8 +36,8 @@ fn draw_centered(edit window: Frame, app: App, beat: Size) {
 }
 
 fn draw(edit frame: Frame, app: App, beat: Size) {
-  status_view.draw(edit frame, app.hearth)
-  yard_view.draw_pot(edit frame, app.hearth, beat)
-  yard_view.draw_stack(edit frame, app.hearth.stack, beat)
+  status_view.draw(edit frame, app.night)
+  yard_view.draw_pot(edit frame, app.night.hearth, beat)
+  yard_view.draw_stack(edit frame, app.night.hearth.stack, beat)
   put_keys(edit frame, 23, [("Space", "wait"), ("q", "quit")])
 }

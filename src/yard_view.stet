@@ -56,6 +56,10 @@ fn draw_piece(edit frame: Frame, left: Int, top: Int, piece: Piece, flicker: Siz
       put(edit frame, left, top, flames[flicker % flames.size], :flame)
       put_centered(edit frame, left + 3, top + 1, "{fuel.name}{turns_left}", :glow)
     }
+    :ember(turns_left) => {
+      put(edit frame, left, top, " .**. ", :flame)
+      put(edit frame, left, top + 1, "ember{turns_left}", :glow)
+    }
   }
 }
 

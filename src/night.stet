@@ -1,0 +1,143 @@
+// One night's state, and the rules for all that the player can do in it. Every change goes through
+// `Night.act`.
+import ./clock { Turn }
+import ./hearth { Hearth }
+import ./stack { Column, Fuel, Piece, Stack }
+import ./woodpile { Woodpile }
+
+// The cakes need nine of the night's ten hours.
+pub const turns_to_cook = 108
+
+// What she can only do at home.
+pub type Chore =
+  | lay(Fuel, Column)
+  | take_back(Column)
+  | shift(from: Column, to: Column)
+  | top_up
+  | fetch_ember(Column)
+
+pub type Action = wait | tend(Chore)
+
+pub table Refusal | message: Str {
+  night_is_over   | "The night is over."
+  none_left       | "There's none of that left in the woodpile."
+  pile_is_full    | "There's no room for more there, under the pot."
+  pile_is_empty   | "There's nothing there."
+  alight          | "That's alight, so it can't go back on the woodpile."
+  pot_is_full     | "The pot is full already."
+  fire_is_lit     | "There's still a flame. Lay some straw against it."
+}
+
+pub type Night {
+  pub readonly turn: Turn = 0,
+  pub readonly hearth: Hearth,
+  pub readonly woodpile: Woodpile,
+  pub readonly cooked: Turn = 0,
+  pub readonly scorched: Turn = 0,
+}
+  claim @cooked + @scorched <= @turn
+
+pub fn Night.new() -> Night {
+  Night {
+    hearth: Hearth { stack: Stack.first(), water: hearth.full_pot },
+    woodpile: Woodpile.first(),
+  }
+}
+
+pub fn Night.is_over(self) -> Bool { @turn == clock.dawn }
+
+// Stacking takes no time, so that she can try one arrangement after another.
+spec fn takes_a_turn(action: Action) -> Bool {
+  action is not :tend(:lay(_, _) | :take_back(_) | :shift(_, _))
+}
+
+// All the unlit pieces of one fuel, whether they're stacked or on the woodpile.
+spec fn fuel_in_yard(night: Night, fuel: Fuel) -> Int {
+  night.woodpile.count(fuel) + stack.unlit_count(night.hearth.stack, fuel)
+}
+
+pub fn Night.act(edit self, action: Action) {
+  claim if fails { identical(self, old self) }
+  claim if succeeds {
+    @turn == old @turn + if takes_a_turn(action) { 1 } else { 0 }
+  }
+
+  // Every simmering turn counts toward the cakes, and no other does.
+  claim @cooked
+    == old @cooked + if @turn > old @turn and (old @hearth).pot() is :simmering { 1 } else { 0 }
+
+  // Unless she tends it, the hearth does just what the forecast supposed.
+  claim if succeeds and action is not :tend(_) { @hearth == (old @hearth).after_turn() }
+
+  // Stacking neither loses fuel nor makes it.
+  claim if not takes_a_turn(action) {
+    every fuel: Fuel { fuel_in_yard(self, fuel) == fuel_in_yard(old self, fuel) }
+  }
+
+  if @is_over() { fail Refusal.night_is_over }
+  match action {
+    :wait => @pass_turn()
+    :tend(chore) => @tend(chore)
+  }
+}
+
+fn Night.pass_turn(edit self) {
+  require not @is_over()
+
+  if @hearth.pot() is :simmering { @cooked += 1 }
+  if @hearth.pot() is :scorching { @scorched += 1 }
+  @hearth = @hearth.after_turn()
+  @turn += 1
+}
+
+fn Night.tend(edit self, chore: Chore) {
+  require not @is_over()
+
+  match chore {
+    :lay(fuel, column) => @lay(fuel, column)
+    :take_back(column) => @take_back(column)
+    :shift(from, to) => @shift(from, to)
+    :top_up => @top_up()
+    :fetch_ember(column) => @fetch_ember(column)
+  }
+}
+
+fn Night.lay(edit self, fuel: Fuel, column: Column) {
+  if @woodpile.count(fuel) == 0 { fail Refusal.none_left }
+  if not @hearth.stack.has_room(column) { fail Refusal.pile_is_full }
+  @woodpile.remove_one(fuel)
+  @hearth.stack.push(column, :unlit(fuel, 0))
+}
+
+fn Night.take_back(edit self, column: Column) {
+  piece = @hearth.stack.top(column) else fail Refusal.pile_is_empty
+  :unlit(fuel, _) = piece else fail Refusal.alight
+  _ = @hearth.stack.pop(column)
+  @woodpile.add(fuel, 1)
+}
+
+// The tongs move a piece as it is, alight or not.
+fn Night.shift(edit self, from: Column, to: Column) {
+  if @hearth.stack.top(from) is none { fail Refusal.pile_is_empty }
+  if not @hearth.stack.has_room(to) { fail Refusal.pile_is_full }
+  piece = @hearth.stack.pop(from)
+  @hearth.stack.push(to, piece)
+}
+
+fn Night.top_up(edit self) {
+  require not @is_over()
+
+  if @hearth.water == hearth.full_pot { fail Refusal.pot_is_full }
+  @pass_turn()
+  @hearth.water = hearth.full_pot
+}
+
+// Embers are only for a dead fire. Otherwise she could cook on them all night with no fuel.
+fn Night.fetch_ember(edit self, column: Column) {
+  require not @is_over()
+
+  if not @hearth.stack.is_out() { fail Refusal.fire_is_lit }
+  if not @hearth.stack.has_room(column) { fail Refusal.pile_is_full }
+  @pass_turn()
+  @hearth.stack.push(column, :ember(stack.ember_turns))
+}

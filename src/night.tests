@@ -1,0 +1,75 @@
+import ./sketch { sketch_of, stack_of }
+
+fn night_with(sketch: Str, water: hearth.Water = hearth.full_pot) -> Night {
+  Night { ..Night.new(), hearth: Hearth { stack: stack_of(sketch), water } }
+}
+
+fn Night.wait(edit self, turns: Int) {
+  for _ in 0..turns { @act(:wait) }
+}
+
+test "only simmering turns cook the cakes" {
+  var cooling = night_with("L"), boiling = night_with("SS L"), drying = night_with("L", 2)
+  cooling.wait(10)
+  boiling.wait(10)
+  drying.wait(10)
+  expect (cooling.cooked, cooling.scorched) == (6, 0)
+  expect (boiling.cooked, boiling.scorched) == (4, 0)
+  expect (drying.cooked, drying.scorched) == (2, 4)
+}
+
+test "fuel goes from the woodpile to the stack and back, in no time" {
+  var night = night_with("L")
+  night.act(:tend(:lay(:log, 1)))
+  night.act(:tend(:lay(:husks, 1)))
+  expect sketch_of(night.hearth.stack) == "L lh"
+  expect night.woodpile.count(:log) == Woodpile.first().count(:log) - 1
+  night.act(:tend(:take_back(1)))
+  night.act(:tend(:take_back(1)))
+  expect night == night_with("L")
+}
+
+test "the tongs move a piece that's alight" {
+  var night = night_with("hL s")
+  night.act(:tend(:shift(0, 1)))
+  expect sketch_of(night.hearth.stack) == "h sL" and night.turn == 0
+}
+
+test "chores that make no sense are refused" {
+  var night = night_with("L lll")
+  expect night.act(:tend(:lay(:straw, 1))) fails :pile_is_full
+  expect night.act(:tend(:shift(0, 1))) fails :pile_is_full
+  expect night.act(:tend(:shift(2, 3))) fails :pile_is_empty
+  expect night.act(:tend(:take_back(2))) fails :pile_is_empty
+  expect night.act(:tend(:take_back(0))) fails :alight
+  expect night.act(:tend(:top_up)) fails :pot_is_full
+  expect night.act(:tend(:fetch_ember(2))) fails :fire_is_lit
+}
+
+test "the woodpile runs out" {
+  var night = night_with("")
+  for laid in 0..night.woodpile.count(:log) { night.act(:tend(:lay(:log, laid % 6))) }
+  expect night.act(:tend(:lay(:log, 6))) fails :none_left
+}
+
+test "topping up takes a turn, and fills the pot" {
+  var night = night_with("L", 5)
+  night.act(:tend(:top_up))
+  expect (night.turn, night.cooked, night.hearth.water) == (1, 1, hearth.full_pot)
+}
+
+test "an ember relights straw in a turn and husks in three, but can't simmer the pot" {
+  var night = night_with("s - h")
+  night.act(:tend(:fetch_ember(1)))
+  expect sketch_of(night.hearth.stack) == "s E h" and night.hearth.pot() == :too_cool
+  night.wait(1)
+  expect sketch_of(night.hearth.stack) == "S E h"
+  night.wait(2)
+  expect sketch_of(night.hearth.stack) == "- - H"
+}
+
+test "nothing can be done after dawn" (action: Action) {
+  var night = Night.new()
+  night.wait(clock.dawn)
+  expect night.act(action) fails :night_is_over
+}
