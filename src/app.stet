@@ -1,17 +1,77 @@
 // The state of the interface, and what each key does. Nothing here draws.
 import extra/tui { Key }
-import ./night { Night }
+import ./hearth
+import ./night { Action, Chore, Night }
+import ./stack { Column }
 
-pub data App { night: Night, has_quit: Bool = false }
+// What the last key led to.
+pub type Message = news(Text) | warning(Text)
+
+pub data App {
+  night: Night,
+  cursor: Column = 2,
+  turns_ahead: hearth.Water = 0,  // How far into the fire's future the player is looking.
+  message: Message = :news(first_advice),
+  has_quit: Bool = false,
+}
+
+const first_advice = "\"Lay a log, and husks on top of it,\" says Grandmother, \"then the same again beside it. Each lights the next.\" She goes in to sleep."
 
 pub fn App.new() -> App { App { night: Night.new() } }
 
 pub fn App.press(edit self, key: Key) {
+  if key is not :up | :down { @turns_ahead = 0 }
   match key {
-    :char(' ') => if not @night.is_over() {
-      @night.act(:wait) catch _ {}
-    }
+    :char(' ') => _ = @attempt(:wait)
     :char('q') => @has_quit = true
+    else => @press_in_yard(key)
+  }
+}
+
+fn App.press_in_yard(edit self, key: Key) {
+  match key {
+    :left => @cursor = max(@cursor - 1, 0)
+    :right => @cursor = min(@cursor + 1, stack.width - 1)
+    :up => @turns_ahead = min(@turns_ahead + 1, hearth.full_pot)
+    :down => @turns_ahead = max(@turns_ahead - 1, 0)
+    :char('1') => @tend(:lay(:straw, @cursor))
+    :char('2') => @tend(:lay(:husks, @cursor))
+    :char('3') => @tend(:lay(:log, @cursor))
+    :char('x') | :backspace | :delete => @tend(:take_back(@cursor))
+    :char(',' | '<') => @shift_to(@cursor - 1)
+    :char('.' | '>') => @shift_to(@cursor + 1)
+    :char('w') => @tend(:top_up)
+    :char('e') => @tend(:fetch_ember(@cursor))
     else => {}
+  }
+}
+
+fn App.tend(edit self, chore: Chore) { _ = @attempt(:tend(chore)) }
+
+// The cursor follows the tongs, so that the same key carries the piece further.
+fn App.shift_to(edit self, place: Int) {
+  column = Column.of(place) else return
+  if @attempt(:tend(:shift(@cursor, column))) { @cursor = column }
+}
+
+// Returns false if the action was refused.
+fn App.attempt(edit self, action: Action) -> Bool {
+  @night.act(action) catch refusal {
+    @message = :warning(refusal.message)
+    return false
+  }
+
+  @narrate(action)
+  true
+}
+
+fn App.narrate(edit self, action: Action) {
+  match action {
+    :wait => @message = :news("Five minutes pass.")
+    :tend(:top_up) => @message = :news("You ladle in hot water until it covers the cakes.")
+    :tend(:fetch_ember(_)) => @message = :news("You bring an ember from the kitchen stove.")
+
+    // Advice stays on the screen while she stacks.
+    :tend(_) => if @message is :warning(_) { @message = :news("") }
   }
 }

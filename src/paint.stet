@@ -4,6 +4,9 @@ import extra/tui { Color, Frame, Run, Style }
 pub const columns = 80
 pub const rows = 24
 
+// The scene is on the left, and lists start in this column.
+pub const panel_left = 50
+
 // The game paints its own background, so that it's night on a light terminal too.
 const night_sky = Color.numbered(233)
 
@@ -35,6 +38,19 @@ pub fn add(edit frame: Frame, text: Str, ink: Ink = :plain) { frame.append(text,
 
 pub fn put_centered(edit frame: Frame, middle: Int, row: Int, text: Str, ink: Ink = :plain) {
   put(edit frame, middle - tui.display_width(text) / 2, row, text, ink)
+}
+
+// Wraps text into the space between two margins, and returns the row below it.
+pub fn put_paragraph(
+  edit frame: Frame,
+  margin: Size,
+  top: Int,
+  text: Str,
+  ink: Ink = :plain,
+) -> Int {
+  lines = tui.wrap([Run { text, style: ink.style() }], columns - 2 * margin)
+  for index, line in lines { frame.put_row(margin, top + index, line) }
+  top + lines.size
 }
 
 // Writes a row of keys, each followed by what it does.

@@ -119,7 +119,7 @@ spec fn heat_from_neighbors(stack: Stack, column: Int, level: Int) -> Int {
 
 // Returns the heat that a place gets from the pieces beside, above and below it.
 fn Stack.heat_given_to(self, column: Column, level: Size) -> u8 {
-  claim result == heat_from_neighbors(self, column, level)
+  claim result == heat_from_neighbors(self, column, level) by { cases column }
 
   beside = @heat_from(column - 1, level) + @heat_from(column + 1, level)
   u8(beside + @heat_from(column, level - 1) + @heat_from(column, level + 1))
@@ -164,4 +164,26 @@ pub fn Stack.after_turn(self) -> Stack {
   var next = Stack.empty()
   for column in 0..width { next.piles[column] = @pile_after_turn(column) }
   next
+}
+
+// Returns how many turns pass before an unlit piece is alight, or none if the fire dies first.
+pub fn Stack.turns_until_catch(self, column: Column, level: Size) -> Int? {
+  require level < @piles[column].size and @piles[column][level] is :unlit(_, _)
+
+  var future = self, place = level, turns = 0
+  while not future.is_out() {
+    turns += 1
+    if future.piece_after_turn(column, place) is some(:burning(_, _)) { return turns }
+
+    // Follow the piece as it drops.
+    var burned_below = 0
+    for below in 0..place {
+      if future.piece_after_turn(column, below) is none { burned_below += 1 }
+    }
+
+    place -= burned_below
+    future = future.after_turn()
+  }
+
+  none
 }

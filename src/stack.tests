@@ -42,3 +42,12 @@ test "a piece that's left without heat for a turn goes cold" {
 test "what rests on a piece drops when it burns away" { expect after(2, "Slh") == "lh" }
 
 test "the pot gets the heat of everything that's alight" { expect stack_of("LH sl S").heat() == 9 }
+
+test "each unlit piece knows when it will catch, even if it drops first" {
+  stack = stack_of("Sh l - s")
+  expect stack.turns_until_catch(0, 1) == 2
+  expect stack.turns_until_catch(1, 0) == 8
+  expect stack.turns_until_catch(3, 0) is none
+  expect stack_of("L Sls").turns_until_catch(1, 1) == 6
+  expect stack_of("L Sls").turns_until_catch(1, 2) == 7
+}

@@ -1,13 +1,23 @@
 // Puts the screen together, and passes keys to the app.
 import extra/term_ui as ui
 import extra/tui { Frame }
-import ./app { App }
+import ./app { App, Message }
 import ./paint { put, put_keys }
 import ./status_view
 import ./yard_view
 
 // Flames flicker at this pace. The night itself only moves when the player spends a turn.
 const beat_period = 400ms
+
+const stacking_keys = [
+  ("←→", "pick a pile"),
+  ("1 2 3", "lay fuel"),
+  ("x", "take back"),
+  (", .", "tongs"),
+  ("↑↓", "look ahead"),
+]
+
+const yard_keys = [("w", "water"), ("e", "ember"), ("Space", "wait"), ("q", "quit")]
 
 pub fn show(edit app: App) {
   ui.on_event(event => {
@@ -37,7 +47,16 @@ fn draw_centered(edit window: Frame, app: App, beat: Size) {
 
 fn draw(edit frame: Frame, app: App, beat: Size) {
   status_view.draw(edit frame, app.night)
-  yard_view.draw_pot(edit frame, app.night.hearth, beat)
-  yard_view.draw_stack(edit frame, app.night.hearth.stack, beat)
-  put_keys(edit frame, 23, [("Space", "wait"), ("q", "quit")])
+  yard_view.draw(edit frame, app, beat)
+  draw_message(edit frame, app.message)
+  put_keys(edit frame, 22, stacking_keys)
+  put_keys(edit frame, 23, yard_keys)
+}
+
+fn draw_message(edit frame: Frame, message: Message) {
+  put(edit frame, 0, 18, "─".repeat(paint.columns), :earth)
+  _ = match message {
+    :news(text) => paint.put_paragraph(edit frame, 1, 19, text)
+    :warning(text) => paint.put_paragraph(edit frame, 1, 19, text, :danger)
+  }
 }

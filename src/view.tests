@@ -1,5 +1,10 @@
 // A Session runs the view with no terminal.
 
+const up = "\x1b[A"
+const down = "\x1b[B"
+const right = "\x1b[C"
+const left = "\x1b[D"
+
 fn render(edit app: App, keys: Str, size: (Int, Int) = (80, 24)) -> Text {
   var session = ui.Session.new(size)
   session.send_keys(keys, uses_alt: false)
@@ -13,14 +18,44 @@ fn screen_after(keys: Str) -> Text {
 }
 
 test "the fire burns down a turn at a time" {
-  expect screen_after("").contains("log6")
-  expect screen_after("  ").contains("log4")
+  expect screen_after("").contains("log  6")
+  expect screen_after("  ").contains("log  4")
 }
 
 test "the forecast counts down, and says when the simmer has stopped" {
   expect screen_after("").contains("Simmers 12 turns, then it is too cool")
   expect screen_after(" ".repeat(11)).contains("Simmers 1 turn,")
   expect screen_after(" ".repeat(12)).contains("No simmer! The pot is too cool.")
+}
+
+test "Grandmother's advice makes the simmer longer, and taking the fuel back undoes that" {
+  expect screen_after("32").contains("Simmers 16 turns")
+  expect screen_after("32xx") == screen_after("")
+}
+
+test "the woodpile shows what each piece would add" {
+  expect screen_after("3")
+    .lines()
+    .any(line => line.contains("husks ×18") and line.contains("+4 turns"))
+}
+
+test "a piece says when it will catch" {
+  expect screen_after("").contains("in 3") and not screen_after("").contains("never")
+  expect screen_after(right + "3").contains("never")
+}
+
+test "looking ahead shows the future, and spends no time" {
+  expect screen_after(up.repeat(3) + down).contains("log  4")
+  expect screen_after(up.repeat(3) + down).contains("20:00")
+  expect screen_after(up + "32") == screen_after("32")
+}
+
+test "the cursor follows the tongs, and stops at the edge" {
+  expect screen_after("3" + ".".repeat(9) + "x") == screen_after(right.repeat(9))
+}
+
+test "a refusal says why" {
+  expect screen_after(left.repeat(9) + "x").contains("That's alight")
 }
 
 test "a window that's too small says so" {
