@@ -3,12 +3,16 @@ import extra/tui { Key }
 import ./hearth
 import ./night { Action, Chore, Night }
 import ./stack { Column }
+import ./village
+
+pub type Scene = yard | lanes
 
 // What the last key led to.
 pub type Message = news(Text) | warning(Text)
 
 pub data App {
   night: Night,
+  scene: Scene = :yard,
   cursor: Column = 2,
   turns_ahead: hearth.Water = 0,  // How far into the fire's future the player is looking.
   message: Message = :news(first_advice),
@@ -24,8 +28,24 @@ pub fn App.press(edit self, key: Key) {
   match key {
     :char(' ') => _ = @attempt(:wait)
     :char('q') => @has_quit = true
-    else => @press_in_yard(key)
+    :tab => @scene = if @scene is :yard { :lanes } else { :yard }
+    else => if @scene is :yard { @press_in_yard(key) } else { @press_in_lanes(key) }
   }
+}
+
+fn App.press_in_lanes(edit self, key: Key) {
+  match key {
+    :up => @walk(:north)
+    :down => @walk(:south)
+    :left => @walk(:west)
+    :right => @walk(:east)
+    :char('h') => if village.way(@night.spot, village.home) is some(direction) { @walk(direction) }
+    else => {}
+  }
+}
+
+fn App.walk(edit self, direction: village.Direction) {
+  if @attempt(:walk(direction)) and @night.is_at_home() { @scene = :yard }
 }
 
 fn App.press_in_yard(edit self, key: Key) {
@@ -68,6 +88,7 @@ fn App.attempt(edit self, action: Action) -> Bool {
 fn App.narrate(edit self, action: Action) {
   match action {
     :wait => @message = :news("Five minutes pass.")
+    :walk(_) => @message = :news(if @night.is_at_home() { "You're back at the pot." } else { "" })
     :tend(:top_up) => @message = :news("You ladle in hot water until it covers the cakes.")
     :tend(:fetch_ember(_)) => @message = :news("You bring an ember from the kitchen stove.")
 

@@ -3,6 +3,7 @@
 import ./clock { Turn }
 import ./hearth { Hearth }
 import ./stack { Column, Fuel, Piece, Stack }
+import ./village { Direction, Spot }
 import ./woodpile { Woodpile }
 
 // The cakes need nine of the night's ten hours.
@@ -16,10 +17,12 @@ pub type Chore =
   | top_up
   | fetch_ember(Column)
 
-pub type Action = wait | tend(Chore)
+pub type Action = wait | tend(Chore) | walk(Direction)
 
 pub table Refusal | message: Str {
   night_is_over   | "The night is over."
+  not_at_home     | "You can't reach the fire from here."
+  no_lane         | "No lane goes that way."
   none_left       | "There's none of that left in the woodpile."
   pile_is_full    | "There's no room for more there, under the pot."
   pile_is_empty   | "There's nothing there."
@@ -30,6 +33,7 @@ pub table Refusal | message: Str {
 
 pub type Night {
   pub readonly turn: Turn = 0,
+  pub readonly spot: Spot = village.home,
   pub readonly hearth: Hearth,
   pub readonly woodpile: Woodpile,
   pub readonly cooked: Turn = 0,
@@ -45,6 +49,8 @@ pub fn Night.new() -> Night {
 }
 
 pub fn Night.is_over(self) -> Bool { @turn == clock.dawn }
+
+pub fn Night.is_at_home(self) -> Bool { @spot == village.home }
 
 // Stacking takes no time, so that she can try one arrangement after another.
 spec fn takes_a_turn(action: Action) -> Bool {
@@ -69,6 +75,14 @@ pub fn Night.act(edit self, action: Action) {
   // Unless she tends it, the hearth does just what the forecast supposed.
   claim if succeeds and action is not :tend(_) { @hearth == (old @hearth).after_turn() }
 
+  // She can only tend the fire at home, and only moves by walking one stretch of lane.
+  claim if action is :tend(_) and old @spot != village.home { fails }
+  claim if succeeds and action is :walk(direction) {
+    (old @spot).next(direction) == @spot
+  } else {
+    @spot == old @spot
+  }
+
   // Stacking neither loses fuel nor makes it.
   claim if not takes_a_turn(action) {
     every fuel: Fuel { fuel_in_yard(self, fuel) == fuel_in_yard(old self, fuel) }
@@ -78,7 +92,15 @@ pub fn Night.act(edit self, action: Action) {
   match action {
     :wait => @pass_turn()
     :tend(chore) => @tend(chore)
+    :walk(direction) => @walk(direction)
   }
+}
+
+fn Night.walk(edit self, direction: Direction) {
+  require not @is_over()
+
+  @spot = @spot.next(direction) else fail Refusal.no_lane
+  @pass_turn()
 }
 
 fn Night.pass_turn(edit self) {
@@ -93,6 +115,7 @@ fn Night.pass_turn(edit self) {
 fn Night.tend(edit self, chore: Chore) {
   require not @is_over()
 
+  if not @is_at_home() { fail Refusal.not_at_home }
   match chore {
     :lay(fuel, column) => @lay(fuel, column)
     :take_back(column) => @take_back(column)

@@ -73,3 +73,15 @@ test "nothing can be done after dawn" (action: Action) {
   night.wait(clock.dawn)
   expect night.act(action) fails :night_is_over
 }
+
+test "the fire burns on while she walks, and can't be tended until she's back" {
+  var night = night_with("L", 9)
+  expect night.act(:walk(:west)) fails :no_lane
+  night.act(:walk(:north))
+  expect night.act(
+    :tend(each(Chore.top_up, Chore.lay(:log, 1), Chore.shift(0, 1)))
+  ) fails :not_at_home
+  night.act(:walk(:south))
+  expect night.turn == 2 and night.hearth.forecast().turns == 4
+  night.act(:tend(:top_up))
+}

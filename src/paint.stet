@@ -22,6 +22,9 @@ pub table Ink | number: u8 | is_bold: Bool {
   good        | 114        | true
   cold        | 74         | false
   danger      | 203        | true
+  water       | 25         | false
+  leaf        | 65         | false
+  blossom     | 218        | false
   glow        | 202        | true
 }
 

@@ -4,6 +4,7 @@ import ./clock
 import ./hearth { Hearth, Pot }
 import ./night { Night }
 import ./paint { Ink, put }
+import ./village
 
 // The chart looks far enough ahead to show the end of the longest simmer.
 const chart_turns = hearth.full_pot + 4
@@ -45,6 +46,22 @@ fn draw_forecast(edit frame: Frame, now: Hearth) {
   paint.add(edit frame, ", then it {trouble(forecast.ending)}", :faint)
 }
 
+// Says how much of the simmer will be left if she turns back now, and marks that turn on the chart.
+fn draw_way_home(edit frame: Frame, tonight: Night) {
+  walk = village.distance(tonight.spot, village.home)
+  spare = tonight.hearth.forecast().turns - walk
+  put(edit frame, 1, 2, "Home is {clock.turns(walk)} away: ", :faint)
+  if spare > 0 {
+    paint.add(edit frame, "{spare} to spare", if spare > 2 { :plain } else { :flame })
+  } else if spare == 0 {
+    paint.add(edit frame, "turn back now!", :danger)
+  } else {
+    paint.add(edit frame, "{-spare} too many!", :danger)
+  }
+
+  put(edit frame, 43 + walk, 2, "^ home", :faint)
+}
+
 pub fn draw(edit frame: Frame, tonight: Night) {
   now = tonight.hearth
   put(edit frame, 1, 0, clock.time_of(tonight.turn), :heading)
@@ -55,4 +72,5 @@ pub fn draw(edit frame: Frame, tonight: Night) {
   paint.add(edit frame, " (simmer {hearth.min_simmer_heat}-{hearth.max_simmer_heat})", :faint)
   draw_forecast(edit frame, now)
   draw_heat_chart(edit frame, 43, 1, now)
+  if not tonight.is_at_home() { draw_way_home(edit frame, tonight) }
 }

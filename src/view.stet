@@ -2,6 +2,7 @@
 import extra/term_ui as ui
 import extra/tui { Frame }
 import ./app { App, Message }
+import ./lanes_view
 import ./paint { put, put_keys }
 import ./status_view
 import ./yard_view
@@ -17,7 +18,16 @@ const stacking_keys = [
   ("↑↓", "look ahead"),
 ]
 
-const yard_keys = [("w", "water"), ("e", "ember"), ("Space", "wait"), ("q", "quit")]
+const walking_keys = [("←↑↓→", "walk"), ("h", "a step toward home")]
+const lanes_keys = [("Tab", "the fire"), ("Space", "wait"), ("q", "quit")]
+
+const yard_keys = [
+  ("Tab", "the lanes"),
+  ("w", "water"),
+  ("e", "ember"),
+  ("Space", "wait"),
+  ("q", "quit"),
+]
 
 pub fn show(edit app: App) {
   ui.on_event(event => {
@@ -47,10 +57,19 @@ fn draw_centered(edit window: Frame, app: App, beat: Size) {
 
 fn draw(edit frame: Frame, app: App, beat: Size) {
   status_view.draw(edit frame, app.night)
-  yard_view.draw(edit frame, app, beat)
   draw_message(edit frame, app.message)
-  put_keys(edit frame, 22, stacking_keys)
-  put_keys(edit frame, 23, yard_keys)
+  match app.scene {
+    :yard => {
+      yard_view.draw(edit frame, app, beat)
+      put_keys(edit frame, 22, stacking_keys)
+      put_keys(edit frame, 23, yard_keys)
+    }
+    :lanes => {
+      lanes_view.draw(edit frame, app.night)
+      put_keys(edit frame, 22, walking_keys)
+      put_keys(edit frame, 23, lanes_keys)
+    }
+  }
 }
 
 fn draw_message(edit frame: Frame, message: Message) {

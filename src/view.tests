@@ -58,6 +58,22 @@ test "a refusal says why" {
   expect screen_after(left.repeat(9) + "x").contains("That's alight")
 }
 
+test "in the lanes, the screen says when to turn back" {
+  out = "\t" + up + left
+  expect screen_after(out).contains("Home is 2 turns away: 8 to spare")
+  expect screen_after(out + " ".repeat(8)).contains("turn back now!")
+  expect screen_after(out + " ".repeat(9)).contains("1 too many!")
+}
+
+test "turning back when told to loses no simmer, and h stops at the pot" {
+  screen = screen_after("\t" + up + left + " ".repeat(8) + "hhhh")
+  expect screen.contains("21:00") and screen.contains("Cooked 12/") and screen.contains("Woodpile")
+}
+
+test "she can think about the fire from the lanes, but not touch it" {
+  expect screen_after("\t" + up + "\t3").contains("You can't reach the fire from here.")
+}
+
 test "a window that's too small says so" {
   var app = App.new()
   expect render(edit app, "", each((79, 24), (80, 23))).contains("at least 80 by 24")
