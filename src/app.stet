@@ -2,6 +2,8 @@
 import extra/tui { Key }
 import ./hearth
 import ./night { Action, Chore, Night }
+import ./schedule
+import ./scripts { Script }
 import ./stack { Column }
 import ./village
 
@@ -21,7 +23,9 @@ pub data App {
 
 const first_advice = "\"Lay a log, and husks on top of it,\" says Grandmother, \"then the same again beside it. Each lights the next.\" She goes in to sleep."
 
-pub fn App.new() -> App { App { night: Night.new() } }
+pub fn App.new(night_number: u32) -> App {
+  App { night: Night.new(schedule.for_night(night_number)) }
+}
 
 pub fn App.press(edit self, key: Key) {
   if key is not :up | :down { @turns_ahead = 0 }
@@ -39,8 +43,31 @@ fn App.press_in_lanes(edit self, key: Key) {
     :down => @walk(:south)
     :left => @walk(:west)
     :right => @walk(:east)
+    :enter => @join(@usual_choice())
+    :char('1') => @join(@choices().get(0))
+    :char('2') => @join(@choices().get(1))
+    :char('3') => @join(@choices().get(2))
     :char('h') => if village.way(@night.spot, village.home) is some(direction) { @walk(direction) }
     else => {}
+  }
+}
+
+// Returns what she can do where she stands, in the order of its keys.
+pub fn App.choices(self) -> List<Script> {
+  Script.all.filter(script => @night.place_to_join(script) is not none)
+}
+
+// Enter carries on with what she did last, so that it never wanders off in the middle of a story.
+pub fn App.usual_choice(self) -> Script? {
+  choices = @choices()
+  @night.visits.last_where(visit => choices.has(visit.script))?.script else choices.first()
+}
+
+fn App.join(edit self, choice: Script?) {
+  if choice is some(script) {
+    _ = @attempt(:join(script))
+  } else {
+    @message = :warning(night.Refusal.not_called.message)
   }
 }
 
@@ -89,10 +116,20 @@ fn App.narrate(edit self, action: Action) {
   match action {
     :wait => @message = :news("Five minutes pass.")
     :walk(_) => @message = :news(if @night.is_at_home() { "You're back at the pot." } else { "" })
+    :join(script) => @message = :news(line_just_played(@night, script))
     :tend(:top_up) => @message = :news("You ladle in hot water until it covers the cakes.")
     :tend(:fetch_ember(_)) => @message = :news("You bring an ember from the kitchen stove.")
 
     // Advice stays on the screen while she stacks.
     :tend(_) => if @message is :warning(_) { @message = :news("") }
+  }
+}
+
+fn line_just_played(tonight: Night, script: Script) -> Text {
+  (_, line) = script.steps()[tonight.steps_done(script) - 1]
+  if tonight.next_step(script) is not none { return line }
+  match script.kind {
+    :errand(fuel, count) => "{line} (+{fuel.amount(count)})"
+    :story => "{line} (The end.)"
   }
 }

@@ -10,7 +10,14 @@ import ./app { App }
 import ./view
 
 // Keep the Pot Boiling: run New Year errands while the rice cakes simmer.
-data Options is cli.Cli {}
+data Options {
+  night: u32?,  // play night N, whose calls come at the same times whenever it's played
+}
+
+Options is cli.Cli { night as "--night N" }
+
+// A night that's picked at random has a number that's short enough to pass on to a friend.
+const random_nights = 9999
 
 // How long the program has to finish after a signal such as SIGTERM.
 const time_to_stop = 5s
@@ -29,8 +36,8 @@ fn run_on_screen(edit app: App) -> ui.Ending {
 }
 
 fn main() -> u8 {
-  _ = cli.read<Options>("pot") catch e { return cli.report(e) }
-  var app = App.new()
+  options = cli.read<Options>("pot") catch e { return cli.report(e) }
+  var app = App.new(options.night else u32(1 + Random.below(random_nights)))
   ending = run_on_screen(edit app) catch e {
     return io.report(1, "pot: can't use the terminal: {e}")
   }

@@ -2,8 +2,10 @@
 // `Night.act`.
 import ./clock { Turn }
 import ./hearth { Hearth }
+import ./schedule { Call }
+import ./scripts { Script, Step }
 import ./stack { Column, Fuel, Piece, Stack }
-import ./village { Direction, Spot }
+import ./village { Direction, Place, Spot }
 import ./woodpile { Woodpile }
 
 // The cakes need nine of the night's ten hours.
@@ -17,12 +19,13 @@ pub type Chore =
   | top_up
   | fetch_ember(Column)
 
-pub type Action = wait | tend(Chore) | walk(Direction)
+pub type Action = wait | tend(Chore) | walk(Direction) | join(Script)
 
 pub table Refusal | message: Str {
   night_is_over   | "The night is over."
   not_at_home     | "You can't reach the fire from here."
   no_lane         | "No lane goes that way."
+  not_called      | "Nobody needs you for that here, just now."
   none_left       | "There's none of that left in the woodpile."
   pile_is_full    | "There's no room for more there, under the pot."
   pile_is_empty   | "There's nothing there."
@@ -31,7 +34,12 @@ pub table Refusal | message: Str {
   fire_is_lit     | "There's still a flame. Lay some straw against it."
 }
 
+// One turn that she spent on a step of an errand or a story.
+pub data Visit { turn: Turn, place: Place, script: Script }
+
 pub type Night {
+  pub readonly calls: List<Call>,
+  pub readonly visits: List<Visit> = [],
   pub readonly turn: Turn = 0,
   pub readonly spot: Spot = village.home,
   pub readonly hearth: Hearth,
@@ -41,8 +49,9 @@ pub type Night {
 }
   claim @cooked + @scorched <= @turn
 
-pub fn Night.new() -> Night {
+pub fn Night.new(take calls: List<Call>) -> Night {
   Night {
+    calls,
     hearth: Hearth { stack: Stack.first(), water: hearth.full_pot },
     woodpile: Woodpile.first(),
   }
@@ -51,6 +60,20 @@ pub fn Night.new() -> Night {
 pub fn Night.is_over(self) -> Bool { @turn == clock.dawn }
 
 pub fn Night.is_at_home(self) -> Bool { @spot == village.home }
+
+pub fn Night.steps_done(self, script: Script) -> Size {
+  @visits.count(visit => visit.script == script)
+}
+
+// Returns none once the errand or the story is finished.
+pub fn Night.next_step(self, script: Script) -> Step? { script.steps().get(@steps_done(script)) }
+
+// Returns the place of the script's next step, if that step can be taken here and now.
+pub fn Night.place_to_join(self, script: Script) -> Place? {
+  (place, _) = try @next_step(script)
+  is_open = @calls.any(call => call.script == script and call.opens <= @turn < call.closes)
+  if is_open and place.spot() == @spot { place } else { none }
+}
 
 // Stacking takes no time, so that she can try one arrangement after another.
 spec fn takes_a_turn(action: Action) -> Bool {
@@ -83,6 +106,18 @@ pub fn Night.act(edit self, action: Action) {
     @spot == old @spot
   }
 
+  // The record gains what she has just done, with its true time and place, and never anything else.
+  claim if succeeds and action is :join(script) {
+    @visits.last() is some(visit)
+      and @visits == old @visits + [visit]
+      and (visit.script, visit.turn, visit.place.spot()) == (script, old @turn, old @spot)
+      and any call in @calls {
+        call.script == script and call.opens <= visit.turn < call.closes
+      }
+  } else {
+    @visits == old @visits
+  }
+
   // Stacking neither loses fuel nor makes it.
   claim if not takes_a_turn(action) {
     every fuel: Fuel { fuel_in_yard(self, fuel) == fuel_in_yard(old self, fuel) }
@@ -93,7 +128,20 @@ pub fn Night.act(edit self, action: Action) {
     :wait => @pass_turn()
     :tend(chore) => @tend(chore)
     :walk(direction) => @walk(direction)
+    :join(script) => @join(script)
   }
+}
+
+fn Night.join(edit self, script: Script) {
+  require not @is_over()
+
+  place = @place_to_join(script) else fail Refusal.not_called
+  @visits.push(Visit { turn: @turn, place, script })
+  if @next_step(script) is none and script.kind is :errand(fuel, count) {
+    @woodpile.add(fuel, count)
+  }
+
+  @pass_turn()
 }
 
 fn Night.walk(edit self, direction: Direction) {

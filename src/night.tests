@@ -1,7 +1,7 @@
 import ./sketch { sketch_of, stack_of }
 
 fn night_with(sketch: Str, water: hearth.Water = hearth.full_pot) -> Night {
-  Night { ..Night.new(), hearth: Hearth { stack: stack_of(sketch), water } }
+  Night { ..Night.new([]), hearth: Hearth { stack: stack_of(sketch), water } }
 }
 
 fn Night.wait(edit self, turns: Int) {
@@ -69,7 +69,7 @@ test "an ember relights straw in a turn and husks in three, but can't simmer the
 }
 
 test "nothing can be done after dawn" (action: Action) {
-  var night = Night.new()
+  var night = Night.new([])
   night.wait(clock.dawn)
   expect night.act(action) fails :night_is_over
 }
@@ -84,4 +84,47 @@ test "the fire burns on while she walks, and can't be tended until she's back" {
   night.act(:walk(:south))
   expect night.turn == 2 and night.hearth.forecast().turns == 4
   night.act(:tend(:top_up))
+}
+
+fn Night.walk_to(edit self, place: Place) {
+  while village.way(@spot, place.spot()) is some(direction) { @act(:walk(direction)) }
+}
+
+test "an errand's steps are taken in order, each at its place, and the gift comes once at the end" {
+  var night = Night.new([Call { script: :calf, opens: 0, closes: 50 }])
+  straw = night.woodpile.count(:straw)
+  night.walk_to(:widow)
+  expect night.act(:join(:calf)) fails :not_called
+  for place in [Place.buffalo, Place.widow, Place.buffalo] {
+    expect night.woodpile.count(:straw) == straw
+    night.walk_to(place)
+    night.act(:join(:calf))
+    expect night.act(:join(:calf)) fails :not_called
+  }
+
+  expect night.woodpile.count(:straw) == straw + 9
+  expect night.visits.map(visit => (visit.turn, visit.place))
+    == [(7, :buffalo), (12, :widow), (17, :buffalo)]
+}
+
+test "a call can only be joined while it's open" {
+  var night = Night.new([Call { script: :leaves, opens: 3, closes: 5 }])
+  night.walk_to(:well)
+  expect night.act(:join(:leaves)) fails :not_called
+  night.wait(1)
+  night.act(:join(:leaves))
+  night.act(:join(:leaves))
+  expect night.act(:join(:leaves)) fails :not_called
+  expect night.woodpile == Woodpile.first()
+}
+
+test "she can leave a story, and come back for the rest" {
+  var night = Night.new([Call { script: :prince, opens: 0, closes: 50 }])
+  for _ in 0..5 {
+    night.walk_to(:widow)
+    night.act(:join(:prince))
+    night.walk_to(:home)
+  }
+
+  expect night.next_step(:prince) is none
 }

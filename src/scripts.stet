@@ -9,7 +9,7 @@ pub table Script | kind: Kind         | title: Str                     | memory:
   leaves         | :errand(:straw, 6) | "Wash leaves with Bống"        | "Washed forty leaves with little Bống."
   flour          | :errand(:husks, 8) | "Grind flour with Cô Hạnh"     | "Ground the offering flour with Cô Hạnh."
   pole           | :errand(:log, 5)   | "Raise Chú Tư's New Year pole" | "Raised the tallest pole in the village."
-  calf           | :errand(:straw, 9) | "Find Anh Tuấn's calf"         | "Found the calf by the well, and led her home."
+  calf           | :errand(:straw, 9) | "Find Anh Tuấn's calf"         | "Found the calf eating kumquats, and led her home."
   couplet        | :errand(:husks, 8) | "Take a couplet to Bà Nụ"      | "Took Bà Nụ her couplet, and read it to her."
   branch         | :errand(:log, 6)   | "Carry blossom to the hall"    | "Carried peach blossom to the hall's altar."
   boat           | :errand(:log, 6)   | "Bring in the last ferry"      | "Lit the last ferry in. Everyone got home."
@@ -59,11 +59,11 @@ const pole_steps: [Step] = [
 const calf_steps: [Step] = [
   (
     :buffalo,
-    "Anh Tuấn is holding a chewed rope. \"She bolted at the drums. Try the well, would you?\"",
+    "Anh Tuấn is holding a chewed rope. \"She bolted at the drums. Try Bà Nụ's, would you?\"",
   ),
   (
-    :well,
-    "There she is, eating somebody's kumquat tree. You take her by the ear. Now back to the buffalo shed.",
+    :widow,
+    "There she is, eating Bà Nụ's kumquat tree. You take her by the ear. Now back to the buffalo shed.",
   ),
   (
     :buffalo,

@@ -13,6 +13,10 @@ pub table Fuel | heat_to_catch: u8 | heat: Heat | burn_turns: u8 {
   log          | 20                | 3          | 6
 }
 
+pub fn Fuel.amount(self, count: Int) -> Text {
+  if self is :log { count.with_noun("log", "logs") } else { "{count} {@name}" }
+}
+
 pub type Piece =
   | unlit(fuel: Fuel, warmth: u8)
   | burning(fuel: Fuel, turns_left: u8)

@@ -13,7 +13,7 @@ fn render(edit app: App, keys: Str, size: (Int, Int) = (80, 24)) -> Text {
 
 // Returns the text on the screen after these keys are typed at the start of a night.
 fn screen_after(keys: Str) -> Text {
-  var app = App.new()
+  var app = App.new(1)
   render(edit app, keys)
 }
 
@@ -75,11 +75,11 @@ test "she can think about the fire from the lanes, but not touch it" {
 }
 
 test "a window that's too small says so" {
-  var app = App.new()
+  var app = App.new(1)
   expect render(edit app, "", each((79, 24), (80, 23))).contains("at least 80 by 24")
 }
 
 test "a screen of any size can be drawn" (columns: u8, rows: u8) {
-  var app = App.new()
+  var app = App.new(1)
   _ = render(edit app, "", (Int(columns), Int(rows)))
 }
