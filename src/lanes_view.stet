@@ -1,5 +1,6 @@
 // Draws the map of the village.
 import extra/tui { Frame }
+import ./calls_view
 import ./night { Night }
 import ./paint { Ink, put, put_centered }
 import ./village { Direction, Place, Spot }
@@ -37,7 +38,7 @@ table roof(place: Place) -> Str {
 // One for each set of lanes that can meet, where north counts 1, south 2, west 4 and east 8.
 const corners = " ╵╷│╴╯╮┤╶╰╭├─┴┬┼"
 
-fn position_of(spot: Spot) -> (Int, Int) { (4 + 7 * spot.x, 4 + 3 * spot.y) }
+fn position_of(spot: Spot) -> (Int, Int) { (3 + 7 * spot.x, 4 + 3 * spot.y) }
 
 fn draw_lanes_from(edit frame: Frame, spot: Spot) {
   (column, row) = position_of(spot)
@@ -57,6 +58,17 @@ fn draw_lanes_from(edit frame: Frame, spot: Spot) {
   }
 }
 
+// An errand's mark is to the left of the roof, and a story's to the right.
+fn draw_marks(edit frame: Frame, tonight: Night) {
+  for call in tonight.calls_ahead() {
+    if call.opens <= tonight.turn and tonight.next_step(call.script) is some((place, _)) {
+      (column, row) = position_of(place.spot())
+      (mark, ink) = calls_view.mark_of(call.script)
+      put(edit frame, column + if call.script.is_story() { 3 } else { -3 }, row - 1, mark, ink)
+    }
+  }
+}
+
 pub fn draw(edit frame: Frame, tonight: Night) {
   for (column, row, picture, ink) in scenery { put(edit frame, column, row, picture, ink) }
   for spot in village.spots { draw_lanes_from(edit frame, spot) }
@@ -71,6 +83,8 @@ pub fn draw(edit frame: Frame, tonight: Night) {
     )
     put_centered(edit frame, column, row, place.title)
   }
+
+  draw_marks(edit frame, tonight)
 
   // At a place she stands in front of the roof, so that its name can still be read.
   (column, row) = position_of(tonight.spot)

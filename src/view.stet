@@ -2,6 +2,7 @@
 import extra/term_ui as ui
 import extra/tui { Frame }
 import ./app { App, Message }
+import ./calls_view
 import ./lanes_view
 import ./paint { put, put_keys }
 import ./status_view
@@ -61,11 +62,14 @@ fn draw(edit frame: Frame, app: App, beat: Size) {
   match app.scene {
     :yard => {
       yard_view.draw(edit frame, app, beat)
+      calls_view.draw(edit frame, 11, app.night)
       put_keys(edit frame, 22, stacking_keys)
       put_keys(edit frame, 23, yard_keys)
     }
     :lanes => {
       lanes_view.draw(edit frame, app.night)
+      calls_view.draw(edit frame, 3, app.night)
+      draw_choices(edit frame, app)
       put_keys(edit frame, 22, walking_keys)
       put_keys(edit frame, 23, lanes_keys)
     }
@@ -77,5 +81,18 @@ fn draw_message(edit frame: Frame, message: Message) {
   _ = match message {
     :news(text) => paint.put_paragraph(edit frame, 1, 19, text)
     :warning(text) => paint.put_paragraph(edit frame, 1, 19, text, :danger)
+  }
+}
+
+fn draw_choices(edit frame: Frame, app: App) {
+  put(edit frame, 0, 21, " ")
+  for index, script in app.choices() {
+    paint.add(
+      edit frame,
+      if script == app.usual_choice() { "Enter" } else { "{index + 1}" },
+      :heading,
+    )
+    progress = "{app.night.steps_done(script)}/{script.steps().size}"
+    paint.add(edit frame, " {script.title} {progress}  ", calls_view.mark_of(script).1)
   }
 }

@@ -1,4 +1,6 @@
 // A Session runs the view with no terminal.
+import ./night { Night }
+import ./schedule { Call }
 
 const up = "\x1b[A"
 const down = "\x1b[B"
@@ -72,6 +74,33 @@ test "turning back when told to loses no simmer, and h stops at the pot" {
 
 test "she can think about the fire from the lanes, but not touch it" {
   expect screen_after("\t" + up + "\t3").contains("You can't reach the fire from here.")
+}
+
+test "the list says where a call is, what it takes and what it gives" {
+  screen = screen_after("\t")
+  expect screen.contains("! Garden → Hall       +6 logs")
+    and screen.contains("7 away, takes 7, 28 left")
+  expect screen.contains("! Well               +6 straw")
+    and screen.contains("2 away, takes 3, in 4")
+}
+
+test "an errand is done a line at a time, and its gift reaches the woodpile" {
+  at_well = "\t" + up + left + "  "
+  expect screen_after(at_well).contains("Enter Wash leaves with Bống 0/3")
+  expect screen_after(at_well + "\r").contains("has washed four")
+  expect screen_after(at_well + "\r\r\r").contains("(+6 straw)")
+  expect screen_after(at_well + "\r\r\r\r").contains("Nobody needs you")
+  expect screen_after(at_well + "\r\r\rhh").contains("straw ×20")
+}
+
+test "where there's a choice, Enter carries on with what she chose" {
+  calls = [
+    Call { script: :bell, opens: 0, closes: 20 },
+    Call { script: :demons, opens: 0, closes: 20 },
+  ]
+  var app = App { night: Night.new(copy calls[..]) }
+  screen = render(edit app, "\t" + up + up + left + "2\r2")
+  expect screen.contains("1 Ring the midnight bell 0/3  Enter Hear of the Buddha's robe 3/5")
 }
 
 test "a window that's too small says so" {

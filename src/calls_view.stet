@@ -1,0 +1,76 @@
+// Draws who is calling: the list beside the scene, and the marks on the map.
+import extra/tui { Frame }
+import ./night { Night }
+import ./paint { Ink, panel_left, put }
+import ./schedule { Call }
+import ./scripts { Script, Step }
+import ./village
+
+const last_row = 17
+
+pub fn mark_of(script: Script) -> (Str, Ink) {
+  if script.is_story() { ("♪", :blossom) } else { ("!", :flame) }
+}
+
+// Returns the turns that these steps take, with the walks between them.
+fn turns_for(steps: [Step]) -> Int {
+  var turns = steps.size
+  for i in 1..steps.size {
+    turns += village.distance(steps[i - 1].0.spot(), steps[i].0.spot())
+  }
+
+  turns
+}
+
+fn draw_call(edit frame: Frame, row: Int, tonight: Night, call: Call) {
+  steps = call.script.steps()[tonight.steps_done(call.script)..]
+  place = steps[0].0
+  is_open = call.opens <= tonight.turn
+  (mark, mark_ink) = mark_of(call.script)
+  ink = if is_open { Ink.plain } else { Ink.faint }
+
+  put(edit frame, panel_left, row, "{mark} ", if is_open { mark_ink } else { :faint })
+  paint.add(edit frame, place.title, ink)
+  if steps.first_where(step => step.0 != place) is some((onward, _)) {
+    paint.add(edit frame, " → {onward.title}", ink)
+  }
+
+  reward = if call.script.kind is :errand(fuel, count) {
+    "+{fuel.amount(count)}"
+  } else {
+    "a story"
+  }
+
+  put(
+    edit frame,
+    panel_left + 21,
+    row,
+    reward.pad_start(8),
+    if is_open { mark_ink } else { :faint },
+  )
+
+  walk = village.distance(tonight.spot, place.spot())
+  work = turns_for(steps)
+  left = call.closes - tonight.turn
+  put(edit frame, panel_left + 2, row + 1, "{walk} away, takes {work}, ", :faint)
+  timing = if is_open { "{left} left" } else { "in {call.opens - tonight.turn}" }
+  paint.add(edit frame, timing, if walk + work > left { :danger } else { :faint })
+}
+
+// Lists as many calls as fit below `top`, the earliest first.
+pub fn draw(edit frame: Frame, top: Size, tonight: Night) {
+  require top < last_row
+
+  calls = tonight.calls_ahead()
+  shown = calls.first_items((last_row - top) / 2)
+  put(edit frame, panel_left, top, "Around the village", :heading)
+  if calls.size > shown.size {
+    paint.add(edit frame, "  +{calls.size - shown.size} more", :faint)
+  }
+
+  if calls.is_empty() {
+    put(edit frame, panel_left, top + 1, "Everyone is asleep.", :faint)
+  }
+
+  for index, call in shown { draw_call(edit frame, top + 1 + 2 * index, tonight, call) }
+}
