@@ -13,6 +13,7 @@ pub type Scene = yard | lanes
 pub type Message = news(Text) | warning(Text)
 
 pub data App {
+  night_number: u32,
   night: Night,
   scene: Scene = :yard,
   cursor: Column = 2,
@@ -24,10 +25,24 @@ pub data App {
 const first_advice = "\"Lay a log, and husks on top of it,\" says Grandmother, \"then the same again beside it. Each lights the next.\" She goes in to sleep."
 
 pub fn App.new(night_number: u32) -> App {
-  App { night: Night.new(schedule.for_night(night_number)) }
+  App { night_number, night: Night.new(schedule.for_night(night_number)) }
 }
 
 pub fn App.press(edit self, key: Key) {
+  if @night.is_over() { @press_in_morning(key) } else { @press_at_night(key) }
+}
+
+// None of the night's keys but q works here, so one that's held down can't sweep the record away.
+fn App.press_in_morning(edit self, key: Key) {
+  match key {
+    :char('n') => self = App.new(@night_number +% 1)
+    :char('r') => self = App.new(@night_number)
+    :char('q') => @has_quit = true
+    else => {}
+  }
+}
+
+fn App.press_at_night(edit self, key: Key) {
   if key is not :up | :down { @turns_ahead = 0 }
   match key {
     :char(' ') => _ = @attempt(:wait)

@@ -7,6 +7,7 @@ import screen_io { ScreenIo }
 import terminal
 import extra/term_ui as ui
 import ./app { App }
+import ./morning
 import ./view
 
 // Keep the Pot Boiling: run New Year errands while the rice cakes simmer.
@@ -42,6 +43,7 @@ fn main() -> u8 {
     return io.report(1, "pot: can't use the terminal: {e}")
   }
 
+  if app.night.is_over() { Console.print(morning.report(app.night, app.night_number)) }
   match ending {
     :quit => 0
     :interrupted => 130  // as a shell reports Ctrl-C

@@ -19,6 +19,12 @@ test "q quits, and the terminal is put back" {
   expect Stdout.out.contains("Heat")
 }
 
+test "the morning's record is left on the terminal" {
+  run_as_written()
+  Stdin.after(1s, " ".repeat(120) + "q")
+  expect main() == 0 and Stdout.out.contains("The cakes: wet rice in a leaf.")
+}
+
 test "Ctrl-C isn't a success" {
   run_as_written()
   Stdin.after(1s, "\x03")

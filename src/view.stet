@@ -4,6 +4,7 @@ import extra/tui { Frame }
 import ./app { App, Message }
 import ./calls_view
 import ./lanes_view
+import ./morning_view
 import ./paint { put, put_keys }
 import ./status_view
 import ./yard_view
@@ -57,6 +58,10 @@ fn draw_centered(edit window: Frame, app: App, beat: Size) {
 }
 
 fn draw(edit frame: Frame, app: App, beat: Size) {
+  if app.night.is_over() {
+    return morning_view.draw(edit frame, app.night, app.night_number)
+  }
+
   status_view.draw(edit frame, app.night)
   draw_message(edit frame, app.message)
   match app.scene {

@@ -98,9 +98,21 @@ test "where there's a choice, Enter carries on with what she chose" {
     Call { script: :bell, opens: 0, closes: 20 },
     Call { script: :demons, opens: 0, closes: 20 },
   ]
-  var app = App { night: Night.new(copy calls[..]) }
+  var app = App { night_number: 1, night: Night.new(copy calls[..]) }
   screen = render(edit app, "\t" + up + up + left + "2\r2")
   expect screen.contains("1 Ring the midnight bell 0/3  Enter Hear of the Buddha's robe 3/5")
+}
+
+test "dawn brings the cakes and the record, wherever she is" {
+  screen = screen_after("\t" + up + left + "  \r\r\r" + " ".repeat(200))
+  expect screen.contains("Wet rice in a leaf")
+  expect screen.contains("! 20:20  Well     Washed forty leaves with little Bống.")
+}
+
+test "in the morning she can play the same night again, or the next" {
+  night_through = " ".repeat(120)
+  expect screen_after(night_through + "r") == screen_after("")
+  expect screen_after(night_through + "n" + night_through).contains("after night 2")
 }
 
 test "a window that's too small says so" {

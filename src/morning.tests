@@ -1,0 +1,27 @@
+import ./schedule { Call }
+import ./village { Place }
+
+test "the cakes are judged by the turns that simmered" {
+  expect [0, 53, 54, 89, 90, 107, 108, 120].map(cooked => cakes_after(cooked, 0))
+    == [:raw, :raw, :underdone, :underdone, :firm, :firm, :perfect, :perfect]
+  expect cakes_after(110, 5) == :perfect and cakes_after(110, 6) == :burnt
+}
+
+fn visit(edit tonight: Night, place: Place, script: Script, steps: Int) {
+  while village.way(tonight.spot, place.spot()) is some(direction) { tonight.act(:walk(direction)) }
+  for _ in 0..steps { tonight.act(:join(script)) }
+}
+
+test "the record has what she began, in order, and only counts what she finished" {
+  var tonight = Night.new(Script.all.map(script => Call { script, opens: 0, closes: 99 }))
+  visit(edit tonight, :widow, :prince, 2)
+  visit(edit tonight, :well, :leaves, 3)
+  visit(edit tonight, :pagoda, :demons, 0)
+  visit(edit tonight, :widow, :prince, 2)
+  expect report(tonight, 7).lines() == [
+    "Night 7. The cakes: wet rice in a leaf.",
+    "Simmered 12 of 120 turns. Ran 1 of 8 errands. Heard 0 of 5 stories.",
+    "20:15  Bà Nụ    Hear how the cakes began: left after 4 of 5.",
+    "20:50  Well     Washed forty leaves with little Bống.",
+  ]
+}
