@@ -9,6 +9,9 @@ import ./village
 
 pub type Scene = yard | lanes
 
+// What the next key answers, before the night goes on.
+pub type Pause = help | asking_to_quit
+
 // What the last key led to.
 pub type Message = news(Text) | warning(Text)
 
@@ -16,6 +19,7 @@ pub data App {
   night_number: u32,
   night: Night,
   scene: Scene = :yard,
+  pause: Pause? = none,
   cursor: Column = 2,
   turns_ahead: hearth.Water = 0,  // How far into the fire's future the player is looking.
   message: Message = :news(first_advice),
@@ -29,7 +33,16 @@ pub fn App.new(night_number: u32) -> App {
 }
 
 pub fn App.press(edit self, key: Key) {
-  if @night.is_over() { @press_in_morning(key) } else { @press_at_night(key) }
+  match @pause.take() {
+    some(:help) => if key == :char('q') { @ask_to_quit() }
+    some(:asking_to_quit) => @has_quit = key == :char('y')
+    none => if @night.is_over() { @press_in_morning(key) } else { @press_at_night(key) }
+  }
+}
+
+// A night isn't saved, so one that has begun takes a second key to abandon.
+fn App.ask_to_quit(edit self) {
+  if @night.turn == 0 { @has_quit = true } else { @pause = :asking_to_quit }
 }
 
 // None of the night's keys but q works here, so one that's held down can't sweep the record away.
@@ -46,7 +59,8 @@ fn App.press_at_night(edit self, key: Key) {
   if key is not :up | :down { @turns_ahead = 0 }
   match key {
     :char(' ') => _ = @attempt(:wait)
-    :char('q') => @has_quit = true
+    :char('?') => @pause = :help
+    :char('q') => @ask_to_quit()
     :tab => @scene = if @scene is :yard { :lanes } else { :yard }
     else => if @scene is :yard { @press_in_yard(key) } else { @press_in_lanes(key) }
   }

@@ -39,6 +39,7 @@ fn run_on_screen(edit app: App) -> ui.Ending {
 fn main() -> u8 {
   options = cli.read<Options>("pot") catch e { return cli.report(e) }
   var app = App.new(options.night else u32(1 + Random.below(random_nights)))
+  app.pause = :help
   ending = run_on_screen(edit app) catch e {
     return io.report(1, "pot: can't use the terminal: {e}")
   }

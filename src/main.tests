@@ -21,7 +21,7 @@ test "q quits, and the terminal is put back" {
 
 test "the morning's record is left on the terminal" {
   run_as_written()
-  Stdin.after(1s, " ".repeat(120) + "q")
+  Stdin.after(1s, " ".repeat(121) + "q")
   expect main() == 0 and Stdout.out.contains("The cakes: wet rice in a leaf.")
 }
 

@@ -3,6 +3,7 @@ import extra/term_ui as ui
 import extra/tui { Frame }
 import ./app { App, Message }
 import ./calls_view
+import ./help_view
 import ./lanes_view
 import ./morning_view
 import ./paint { put, put_keys }
@@ -11,6 +12,9 @@ import ./yard_view
 
 // Flames flicker at this pace. The night itself only moves when the player spends a turn.
 const beat_period = 400ms
+
+const quit_question =
+  Message.warning("Leave the pot, and lose this night? Press y to quit, or any other key to stay.")
 
 const stacking_keys = [
   ("←→", "pick a pile"),
@@ -21,13 +25,14 @@ const stacking_keys = [
 ]
 
 const walking_keys = [("←↑↓→", "walk"), ("h", "a step toward home")]
-const lanes_keys = [("Tab", "the fire"), ("Space", "wait"), ("q", "quit")]
+const lanes_keys = [("Tab", "the fire"), ("Space", "wait"), ("?", "help"), ("q", "quit")]
 
 const yard_keys = [
   ("Tab", "the lanes"),
   ("w", "water"),
   ("e", "ember"),
   ("Space", "wait"),
+  ("?", "help"),
   ("q", "quit"),
 ]
 
@@ -58,12 +63,16 @@ fn draw_centered(edit window: Frame, app: App, beat: Size) {
 }
 
 fn draw(edit frame: Frame, app: App, beat: Size) {
+  if app.pause is some(:help) { return help_view.draw(edit frame) }
   if app.night.is_over() {
     return morning_view.draw(edit frame, app.night, app.night_number)
   }
 
   status_view.draw(edit frame, app.night)
-  draw_message(edit frame, app.message)
+  draw_message(
+    edit frame,
+    if app.pause is some(:asking_to_quit) { quit_question } else { app.message },
+  )
   match app.scene {
     :yard => {
       yard_view.draw(edit frame, app, beat)

@@ -115,6 +115,19 @@ test "in the morning she can play the same night again, or the next" {
   expect screen_after(night_through + "n" + night_through).contains("after night 2")
 }
 
+test "the help fits on one page, and the key that closes it does nothing else" {
+  expect screen_after("?").lines()[..22].join("").contains("long trips.")
+  expect screen_after("? ") == screen_after("")
+}
+
+test "quitting in the middle of a night has to be confirmed" {
+  (keys, has_quit) =
+    each(("q", true), (" q", false), (" qq", false), (" qny", false), (" qy", true))
+  var app = App.new(1)
+  _ = render(edit app, keys)
+  expect app.has_quit == has_quit
+}
+
 test "a window that's too small says so" {
   var app = App.new(1)
   expect render(edit app, "", each((79, 24), (80, 23))).contains("at least 80 by 24")
