@@ -38,7 +38,7 @@ test "Grandmother's advice makes the simmer longer, and taking the fuel back und
 test "the woodpile shows what each piece would add" {
   expect screen_after("3")
     .lines()
-    .any(line => line.contains("husks ×18") and line.contains("+4 turns"))
+    .any(line => line.contains("husks ×22") and line.contains("+4 turns"))
 }
 
 test "a piece says when it will catch" {

@@ -5,8 +5,8 @@ pub type Woodpile { counts: [Size; 3] }
 
 table first_count(fuel: Fuel) -> Size {
   :straw => 14
-  :husks => 18
-  :log   => 10
+  :husks => 22
+  :log   => 12
 }
 
 pub fn Woodpile.first() -> Woodpile {
