@@ -51,3 +51,68 @@ test "each unlit piece knows when it will catch, even if it drops first" {
   expect stack_of("L Sls").turns_until_catch(1, 1) == 6
   expect stack_of("L Sls").turns_until_catch(1, 2) == 7
 }
+
+// A plain model of the fire, with its own copy of the numbers. Each piece remembers where it began,
+// so that it can be followed as it drops.
+data ModelPiece { fuel: Fuel, began: (Int, Int), x: Int, y: Int, warmth: Int = 0, flame: Int = 0 }
+
+// The heat to catch, the heat given, and the turns alight.
+table model_numbers(fuel: Fuel) -> (Int, Int, Int) {
+  :straw => (2, 4, 2)
+  :husks => (6, 2, 6)
+  :log   => (20, 3, 6)
+}
+
+fn model_turn(pieces: [ModelPiece]) -> List<ModelPiece> {
+  pieces.filter(piece => piece.flame != 1).map(piece => {
+    y = piece.y
+      - pieces.count(other => other.x == piece.x and other.y < piece.y and other.flame == 1)
+    if piece.flame > 0 { return ModelPiece { ..piece, y, flame: piece.flame - 1 } }
+
+    given = pieces
+      .filter(
+        other => other.flame > 0 and (other.x - piece.x).abs() + (other.y - piece.y).abs() == 1
+      )
+      .sum(other => model_numbers(other.fuel).1)
+    warmth = if given == 0 { 0 } else { piece.warmth + given }
+    (needed, _, turns) = model_numbers(piece.fuel)
+    ModelPiece { ..piece, y, warmth, flame: if warmth >= needed { turns } else { 0 } }
+  })
+}
+
+type Die = Int where 0 <= it < 6
+
+// A piece is alight at the start if its die shows 0.
+test "a fire burns as the model does, and each piece catches when it said" (
+  laid: List<(Column, Fuel, Die)>,
+) {
+  var first = Stack.empty(), model = List<ModelPiece>()
+  for (x, fuel, die) in laid {
+    if not first.has_room(x) { continue }
+    y = first.piles[x].size
+    first.push(x, if die == 0 { :burning(fuel, fuel.burn_turns) } else { :unlit(fuel, 0) })
+    flame = if die == 0 { model_numbers(fuel).2 } else { 0 }
+    model.push(ModelPiece { fuel, began: (x, y), x, y, flame })
+  }
+
+  unlit = model.filter(piece => piece.flame == 0)
+  var stack = first, caught = Map<(Int, Int), Int>(), turn = 0
+  while not stack.is_out() {
+    (stack, model, turn) = (stack.after_turn(), model_turn(model), turn + 1)
+    expect stack.piles.sum(pile => pile.size) == model.size
+    expect stack.heat()
+      == model.sum(piece => if piece.flame > 0 { model_numbers(piece.fuel).1 } else { 0 })
+    for piece in model {
+      if piece.flame == 0 {
+        expect stack.piles[piece.x][piece.y] == :unlit(piece.fuel, u8(piece.warmth))
+      } else {
+        expect stack.piles[piece.x][piece.y] == :burning(piece.fuel, u8(piece.flame))
+        _ = caught.get_or_insert(piece.began, turn)
+      }
+    }
+  }
+
+  for piece in unlit {
+    expect first.turns_until_catch(piece.x, piece.y) == caught.get(piece.began)
+  }
+}

@@ -1,6 +1,10 @@
 // A Session runs the view with no terminal.
+import random
+import ./clock
 import ./night { Night }
 import ./schedule { Call }
+import ./scripts { Script }
+import ./village
 
 const up = "\x1b[A"
 const down = "\x1b[B"
@@ -136,4 +140,68 @@ test "a window that's too small says so" {
 test "a screen of any size can be drawn" (columns: u8, rows: u8) {
   var app = App.new(1)
   _ = render(edit app, "", (Int(columns), Int(rows)))
+}
+
+const all_keys: [Str] = [
+  up,
+  down,
+  left,
+  right,
+  "\t",
+  "\r",
+  " ",
+  "1",
+  "2",
+  "3",
+  "x",
+  ",",
+  ".",
+  "w",
+  "e",
+  "h",
+  "?",
+]
+
+test "whatever keys are pressed, the forecast on the screen comes true" (number: u32, seed: u32) {
+  var app = App.new(number), rng = random.new(seed)
+  for _ in 0..rng.below(60) {
+    _ = render(edit app, List.filled_by(10, _ => all_keys[rng.below(all_keys.size)]).join(""))
+  }
+
+  screen = render(edit app, "!")
+  if app.night.is_over() { return }
+  promised = if screen.contains("No simmer!") {
+    0
+  } else {
+    screen.lines()[1].words().get(1)?.to_int() else panic("no forecast")
+  }
+
+  // She waits until a turn fails to count, or until dawn.
+  before = app.night
+  while not app.night.is_over()
+      and app.night.cooked - before.cooked == app.night.turn - before.turn {
+    app.press(:char(' '))
+  }
+
+  expect app.night.cooked - before.cooked == min(promised, clock.dawn - before.turn)
+}
+
+test "every line of every errand and story is shown whole" {
+  script = each(Script.all)
+  var app = App {
+    night_number: 1,
+    night: Night.new([Call { script, opens: 0, closes: 99 }]),
+    scene: :lanes,
+  }
+
+  for (place, line) in script.steps() {
+    while village.way(app.night.spot, place.spot()) is some(direction) {
+      app.night.act(:walk(direction))
+    }
+
+    screen = render(edit app, "\r").lines()
+    expect screen[19..21].map(row => row.trim()).join(" ").contains(line)
+  }
+
+  expect render(edit app, "").contains(if script.is_story() { "(The end.)" } else { "(+" })
 }
