@@ -10,7 +10,10 @@ import ./village
 const chart_turns = hearth.full_pot + 4
 const chart_bars: [Str; 7] = ["▁", "▂", "▃", "▄", "▅", "▆", "▇"]
 
-pub table pot_ink(pot: Pot) -> Ink {
+// New fuel takes a while to catch, so she should be home a little before the simmer stops.
+const turns_to_rebuild = 3
+
+table pot_ink(pot: Pot) -> Ink {
   :too_cool     => :cold
   :simmering    => :good
   :boiling_over => :danger
@@ -35,31 +38,43 @@ fn draw_heat_chart(edit frame: Frame, left: Int, row: Int, now: Hearth) {
   }
 }
 
-fn draw_forecast(edit frame: Frame, now: Hearth) {
-  forecast = now.forecast()
-  if forecast.turns == 0 {
-    put(edit frame, 1, 1, "No simmer! The pot {trouble(forecast.ending)}.", :danger)
-    return
-  }
+fn lasts_the_night(tonight: Night) -> Bool {
+  tonight.turn + tonight.hearth.forecast().turns >= clock.dawn
+}
 
-  put(edit frame, 1, 1, "Simmers {clock.turns(forecast.turns)}", :good)
-  paint.add(edit frame, ", then it {trouble(forecast.ending)}", :faint)
+fn draw_forecast(edit frame: Frame, tonight: Night) {
+  forecast = tonight.hearth.forecast()
+  if tonight.hearth.stack.is_out() {
+    put(edit frame, 1, 1, "No simmer! The fire is out: get an ember.", :danger)
+  } else if forecast.turns == 0 {
+    put(edit frame, 1, 1, "No simmer! The pot {trouble(forecast.ending)}.", :danger)
+  } else {
+    put(edit frame, 1, 1, "Simmers {clock.turns(forecast.turns)}", :good)
+    afterward: Text = if lasts_the_night(tonight) {
+      "enough for the night"
+    } else {
+      "then it {trouble(forecast.ending)}"
+    }
+
+    paint.add(edit frame, ", {afterward}", :faint)
+  }
 }
 
 // Says how much of the simmer will be left if she turns back now, and marks that turn on the chart.
 fn draw_way_home(edit frame: Frame, tonight: Night) {
   walk = village.distance(tonight.spot, village.home)
   spare = tonight.hearth.forecast().turns - walk
-  put(edit frame, 1, 2, "Home is {clock.turns(walk)} away: ", :faint)
-  if spare > 0 {
-    paint.add(edit frame, "{spare} to spare", if spare > 2 { :plain } else { :flame })
-  } else if spare == 0 {
-    paint.add(edit frame, "turn back now!", :danger)
-  } else {
-    paint.add(edit frame, "{-spare} too many!", :danger)
-  }
-
   put(edit frame, 43 + walk, 2, "^ home", :faint)
+  put(edit frame, 1, 2, "Home is {clock.turns(walk)} away", :faint)
+  if lasts_the_night(tonight) { return }
+
+  if spare > turns_to_rebuild {
+    paint.add(edit frame, ": {spare} to spare")
+  } else if spare >= 0 {
+    paint.add(edit frame, ": {spare} to spare. Hurry!", :flame)
+  } else {
+    paint.add(edit frame, ": {-spare} too many!", :danger)
+  }
 }
 
 pub fn draw(edit frame: Frame, tonight: Night) {
@@ -70,7 +85,7 @@ pub fn draw(edit frame: Frame, tonight: Night) {
   put(edit frame, 43, 0, "Water {now.water}", :cold)
   paint.add(edit frame, "  Heat {now.stack.heat()}", pot_ink(now.pot()))
   paint.add(edit frame, " (simmer {hearth.min_simmer_heat}-{hearth.max_simmer_heat})", :faint)
-  draw_forecast(edit frame, now)
+  draw_forecast(edit frame, tonight)
   draw_heat_chart(edit frame, 43, 1, now)
   if not tonight.is_at_home() { draw_way_home(edit frame, tonight) }
 }

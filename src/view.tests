@@ -31,7 +31,8 @@ test "the fire burns down a turn at a time" {
 test "the forecast counts down, and says when the simmer has stopped" {
   expect screen_after("").contains("Simmers 12 turns, then it is too cool")
   expect screen_after(" ".repeat(11)).contains("Simmers 1 turn,")
-  expect screen_after(" ".repeat(12)).contains("No simmer! The pot is too cool.")
+  expect screen_after(" ".repeat(12)).contains("No simmer! The fire is out")
+  expect screen_after(" ".repeat(12) + "e").contains("No simmer! The pot is too cool.")
 }
 
 test "Grandmother's advice makes the simmer longer, and taking the fuel back undoes that" {
@@ -67,11 +68,13 @@ test "a refusal says why" {
 test "in the lanes, the screen says when to turn back" {
   out = "\t" + up + left
   expect screen_after(out).contains("Home is 2 turns away: 8 to spare")
-  expect screen_after(out + " ".repeat(8)).contains("turn back now!")
+  expect not screen_after(out + " ".repeat(4)).contains("Hurry!")
+  expect screen_after(out + " ".repeat(5)).contains("3 to spare. Hurry!")
+  expect screen_after(out + " ".repeat(8)).contains("0 to spare. Hurry!")
   expect screen_after(out + " ".repeat(9)).contains("1 too many!")
 }
 
-test "turning back when told to loses no simmer, and h stops at the pot" {
+test "turning back with 0 to spare loses no simmer, and h stops at the pot" {
   screen = screen_after("\t" + up + left + " ".repeat(8) + "hhhh")
   expect screen.contains("21:00") and screen.contains("Cooked 12/") and screen.contains("Woodpile")
 }
@@ -130,6 +133,13 @@ test "quitting in the middle of a night has to be confirmed" {
   var app = App.new(1)
   _ = render(edit app, keys)
   expect app.has_quit == has_quit
+}
+
+test "nobody is told to hurry home if the simmer will last until dawn" {
+  trip = "e1\t" + up + left
+  expect screen_after(" ".repeat(115) + trip).contains("1 too many!")
+  lasting = screen_after(" ".repeat(116) + trip)
+  expect lasting.contains("enough for the night") and not lasting.contains("too many")
 }
 
 test "a window that's too small says so" {

@@ -95,7 +95,7 @@ fn draw_woodpile(edit frame: Frame, tonight: Night, cursor: Column) {
     (picture, ink) = unlit_look(fuel)
     put(edit frame, panel_left, row, "{index + 1} ", :heading)
     paint.add(edit frame, "{picture} {fuel.name.pad_end(5)} ×{tonight.woodpile.count(fuel)}", ink)
-    facts = "needs {fuel.heat_to_catch}, gives {fuel.heat} for {fuel.burn_turns}"
+    facts = "needs {fuel.heat_to_catch}, gives {fuel.heat} × {fuel.burn_turns} turns"
     put(edit frame, panel_left + 2, row + 1, facts, :faint)
 
     gain = (forecast_with(tonight, fuel, cursor) else continue) - forecast
