@@ -103,6 +103,19 @@ pub fn Night.act(edit self, action: Action) {
   // Unless she tends it, the hearth does just what the forecast supposed.
   claim if succeeds and action is not :tend(_) { @hearth == (old @hearth).after_turn() }
 
+  // Time can always be passed, a lane can always be walked, and fuel can be laid wherever it fits.
+  claim if old @turn < clock.dawn {
+    match action {
+      :wait => succeeds
+      :walk(direction) => succeeds == ((old @spot).next(direction) is not none)
+      :tend(:lay(fuel, column)) => succeeds
+        == (old @spot == village.home
+          and (old @woodpile).count(fuel) > 0
+          and (old @hearth).stack.has_room(column))
+      else => true
+    }
+  }
+
   // She can only tend the fire at home, and only moves by walking one stretch of lane.
   claim if action is :tend(_) and old @spot != village.home { fails }
   claim if succeeds and action is :walk(direction) {
@@ -123,7 +136,14 @@ pub fn Night.act(edit self, action: Action) {
     @visits == old @visits
   }
 
-  // Stacking neither loses fuel nor makes it.
+  // Fuel only reaches the woodpile from the stack, or as a gift for the last step of an errand.
+  claim if takes_a_turn(action) and @woodpile != old @woodpile {
+    action is :join(script)
+      and (old self).next_step(script) is not none
+      and @next_step(script) is none
+  }
+
+  // Stacking neither loses fuel nor makes it. As it counts unlit pieces, it can't light one either.
   claim if not takes_a_turn(action) {
     every fuel: Fuel { fuel_in_yard(self, fuel) == fuel_in_yard(old self, fuel) }
   }

@@ -132,6 +132,13 @@ fn Stack.heat_given_to(self, column: Column, level: Size) -> u8 {
 fn Stack.piece_after_turn(self, column: Column, level: Size) -> Piece? {
   require level < @piles[column].size
 
+  // A piece catches exactly when its neighbors have given it enough heat.
+  claim if @piles[column][level] is :unlit(fuel, warmth) {
+    given = heat_from_neighbors(self, column, level)
+    result is not none
+      and (result is some(:burning(_, _))) == (given > 0 and warmth + given >= fuel.heat_to_catch)
+  }
+
   @piles[column][level].after_turn(@heat_given_to(column, level))
 }
 

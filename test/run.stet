@@ -1,6 +1,5 @@
 // Types into the built program, PROGRAM, on a terminal of its own, and checks what it draws.
-//
-// Keep this to starting, a key or two and quitting. Test whole screens with a ui.Session.
+// It waits out a whole night. Whole screens are tested with a ui.Session, in src/view.tests.
 import exec
 import net
 import settings
@@ -33,7 +32,9 @@ fn main() {
   wait_for(terminal, edit screen, "20:00")
   terminal.add(" ".bytes)
   wait_for(terminal, edit screen, "20:05")
-  terminal.add("qy".bytes)
+  terminal.add(" ".repeat(119).bytes)
+  wait_for(terminal, edit screen, "Simmered 12 of 120 turns")
+  terminal.add("q".bytes)
 
   // Read to the end, since it can't end while the terminal's buffer is full.
   while tasks.limit_waits(10s, () => terminal.next()) is not none {}
