@@ -16,3 +16,23 @@
 5. Stacking fuel and taking it back never loses a piece or makes one.
 6. The morning's record has what I did, where and when I did it, and nothing else.
 7. Every night can be won: the cakes can be cooked through, and no call is out of reach.
+
+## Other rules
+- A night is 120 turns of five minutes, from 20:00 to 06:00. It isn't saved.
+- The stack is seven piles, each up to three pieces high. When a piece burns away, those above drop.
+- Heat reaches the pieces beside, above and below. A piece that gets none for a turn goes cold.
+- Straw needs 2 heat to catch, and gives 4 for 2 turns. Husks need 6, and give 2 for 6 turns. A log
+  needs 20, and gives 3 for 6 turns.
+- The pot simmers at 3 to 10 heat in all. A full pot has 32 measures of water. Simmering uses one a
+  turn, and boiling over uses three. A dry pot scorches at 3 heat or more.
+- Stacking is free. Topping up and fetching an ember each take a turn, and take effect as it ends.
+- An ember can only be fetched when nothing is alight. It gives 2 heat for 3 turns.
+- The cakes are cooked through at 108 simmering turns, hard at the heart from 90, half cooked from
+  54, and otherwise raw. Six scorching turns in the night burn them, whatever else happened.
+- There are eight errands and five stories. Each is open for 28 turns, at a time that depends on the
+  night's number, apart from the bell, which is open from 23:55 until 00:25.
+- She can leave an errand or a story, and take it up again while it's open. An errand's gift goes
+  straight to the woodpile at its last step.
+- The record lists each errand or story that she began, with the time and place of its first step.
+  It's printed again if she quits in the morning.
+- Dawn ends the night wherever she is, and being away from home then costs nothing.
