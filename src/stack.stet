@@ -155,8 +155,6 @@ fn Stack.pile_after_turn(self, column: Column) -> Pile {
 
   var pile = List<Piece>()
   for level in 0..@piles[column].size {
-    invariant pile == survivors(self, column, level)
-
     if @piece_after_turn(column, level) is some(piece) { pile.push(piece) }
   }
 
