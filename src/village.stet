@@ -54,6 +54,8 @@ pub const home = Place.home.spot()
 
 // Returns where the lane in this direction leads, or none if there isn't one.
 pub fn Spot.next(self, direction: Direction) -> Spot? {
+  claim if result is some(spot) { (spot.x - @x).abs() + (spot.y - @y).abs() == 1 }
+
   to = Spot { x: try Across.of(@x + direction.across), y: try Down.of(@y + direction.down) }
   if plan[@y + to.y][@x + to.x] == ' ' { none } else { to }
 }
