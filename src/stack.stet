@@ -6,8 +6,11 @@ pub const height = 3
 pub type Column = Int where 0 <= it < width
 pub type Heat = Int where 0 <= it <= 4
 
+// A piece with no turns left isn't there any more.
+pub type TurnsLeft = u8 where it >= 1
+
 // A log gives 18 heat in all and needs 20, so one log can't light the next without help.
-pub table Fuel | heat_to_catch: u8 | heat: Heat | burn_turns: u8 {
+pub table Fuel | heat_to_catch: u8 | heat: Heat | burn_turns: TurnsLeft {
   straw        | 2                 | 4          | 2
   husks        | 6                 | 2          | 6
   log          | 20                | 3          | 6
@@ -19,12 +22,26 @@ pub fn Fuel.amount(self, count: Int) -> Text {
 
 pub type Piece =
   | unlit(fuel: Fuel, warmth: u8)
-  | burning(fuel: Fuel, turns_left: u8)
-  | ember(turns_left: u8)
+  | burning(fuel: Fuel, turns_left: TurnsLeft)
+  | ember(turns_left: TurnsLeft)
 
 // An ember from the kitchen stove has just enough heat in it to light husks.
 pub const ember_turns = 3
 const ember_heat = 2
+
+// All the heat that a piece has yet to give, if it's burned to the end. The numbers are copied from
+// NOTES.md, so that a slip in the table above shows up.
+pub spec fn heat_left_in(piece: Piece) -> Int {
+  match piece {
+    :unlit(:straw, _) => 4 * 2
+    :unlit(:husks, _) => 2 * 6
+    :unlit(:log, _) => 3 * 6
+    :burning(:straw, turns_left) => 4 * turns_left
+    :burning(:husks, turns_left) => 2 * turns_left
+    :burning(:log, turns_left) => 3 * turns_left
+    :ember(turns_left) => 2 * turns_left
+  }
+}
 
 // Returns the heat that this piece gives in a turn, both to the pot and to each of its neighbors.
 pub fn Piece.heat(self) -> Heat {
@@ -84,6 +101,12 @@ pub spec fn unlit_count(stack: Stack, fuel: Fuel) -> Int {
   stack.piles.sum(pile => pile.count(piece => is_unlit(piece, fuel)))
 }
 
+spec fn heat_left_in_pile(pile: [Piece]) -> Int { pile.sum(piece => heat_left_in(piece)) }
+
+spec fn heat_of_pile(pile: [Piece]) -> Int { pile.sum(piece => Int(piece.heat())) }
+
+pub spec fn heat_left(stack: Stack) -> Int { stack.piles.sum(pile => heat_left_in_pile(pile)) }
+
 pub fn Stack.push(edit self, column: Column, piece: Piece) {
   require @has_room(column)
   claim every fuel: Fuel {
@@ -139,6 +162,24 @@ fn Stack.piece_after_turn(self, column: Column, level: Size) -> Piece? {
       and (result is some(:burning(_, _))) == (given > 0 and warmth + given >= fuel.heat_to_catch)
   }
 
+  // Until then it gathers just what they give it, and it catches with all of its turns ahead of it.
+  claim if @piles[column][level] is :unlit(fuel, warmth) {
+    given = heat_from_neighbors(self, column, level)
+    if result is some(:unlit(same, warmer)) {
+      same == fuel and warmer == if given == 0 { 0 } else { warmth + given }
+    } else {
+      result == :burning(fuel, fuel.burn_turns)
+    }
+  }
+
+  // Whatever its neighbors do, a piece that's alight has one turn less, and is gone after its last.
+  claim match @piles[column][level] {
+    :unlit(_, _) => true
+    :burning(_, 1) | :ember(1) => result is none
+    :burning(fuel, turns_left) => result == :burning(fuel, turns_left - 1)
+    :ember(turns_left) => result == :ember(turns_left - 1)
+  }
+
   @piles[column][level].after_turn(@heat_given_to(column, level))
 }
 
@@ -152,9 +193,15 @@ spec fn survivors(stack: Stack, column: Column, count: Int) -> [Piece] {
 // Whatever rested on a piece that has burned away drops down.
 fn Stack.pile_after_turn(self, column: Column) -> Pile {
   claim result == survivors(self, column, @piles[column].size)
+  claim if @is_out() { result.all(piece => piece is :unlit(_, _)) }
+  claim heat_left_in_pile(result)
+    == heat_left_in_pile(@piles[column]) - heat_of_pile(@piles[column])
 
   var pile = List<Piece>()
   for level in 0..@piles[column].size {
+    invariant heat_left_in_pile(pile)
+      == heat_left_in_pile(@piles[column][..level]) - heat_of_pile(@piles[column][..level])
+
     if @piece_after_turn(column, level) is some(piece) { pile.push(piece) }
   }
 
@@ -170,8 +217,19 @@ pub fn Stack.after_turn(self) -> Stack {
   // Fire never starts by itself.
   claim if @is_out() { result.is_out() }
 
+  // No fuel burns forever: all the heat that the pot gets is gone from the stack, and no more.
+  claim heat_left(result) == heat_left(self) - @heat()
+
   var next = Stack.empty()
-  for column in 0..width { next.piles[column] = @pile_after_turn(column) }
+  for column in 0..width {
+    invariant every done in 0..column {
+      heat_left_in_pile(next.piles[done])
+        == heat_left_in_pile(@piles[done]) - heat_of_pile(@piles[done])
+    }
+
+    next.piles[column] = @pile_after_turn(column)
+  }
+
   next
 }
 

@@ -39,6 +39,16 @@ test "a piece that's left without heat for a turn goes cold" {
   expect stack.after_turn().piles[1] == [:unlit(:log, 0)]
 }
 
+test "a piece that's alight counts down to nothing, however hot its neighbors are" {
+  var stack = stack_of("L - L")
+  stack.piles[1] = [:ember(3), :burning(:straw, 2)]
+  expected: List<Pile> = [[:ember(2), :burning(:straw, 1)], [:ember(1)], []]
+  for pile in expected {
+    stack = stack.after_turn()
+    expect stack.piles[1] == pile
+  }
+}
+
 test "what rests on a piece drops when it burns away" { expect after(2, "Slh") == "lh" }
 
 test "the pot gets the heat of everything that's alight" { expect stack_of("LH sl S").heat() == 9 }
