@@ -22,6 +22,10 @@ pub fn Hearth.pot(self) -> Pot {
   // It takes both water and a moderate fire to simmer.
   claim (result is :simmering) == (@water > 0 and 3 <= @stack.heat() <= 10)
 
+  // A pot with any water in it never scorches, and nor does a dry one over a low fire.
+  claim (result is :scorching) == (@water == 0 and @stack.heat() >= 3)
+  claim (result is :boiling_over) == (@water > 0 and @stack.heat() > 10)
+
   heat = @stack.heat()
   if heat < min_simmer_heat { return :too_cool }
   if @water == 0 { return :scorching }
@@ -30,6 +34,13 @@ pub fn Hearth.pot(self) -> Pot {
 
 pub fn Hearth.after_turn(self) -> Hearth {
   claim result.stack == @stack.after_turn()
+
+  // Simmering uses one measure, and boiling over uses three, or as many as there are.
+  claim @water - result.water == match @pot() {
+    :simmering => 1
+    :boiling_over => min(3, @water)
+    :too_cool | :scorching => 0
+  }
 
   Hearth { stack: @stack.after_turn(), water: max(@water - @pot().water_used, 0) }
 }

@@ -16,6 +16,7 @@ pub table Cakes | title: Str                       | remark: Str {
 
 pub fn cakes_after(cooked: Int, scorched: Int) -> Cakes {
   claim (result is :perfect) == (cooked >= 108 and scorched < 6)
+  claim (result is :burnt) == (scorched >= 6)
 
   if scorched >= turns_to_burn { return :burnt }
   if cooked >= night.turns_to_cook { return :perfect }

@@ -100,8 +100,23 @@ pub fn Night.act(edit self, action: Action) {
   claim @cooked
     == old @cooked + if @turn > old @turn and (old @hearth).pot() is :simmering { 1 } else { 0 }
 
+  // Likewise for the scorching turns, which count toward burning them.
+  claim @scorched
+    == old @scorched + if @turn > old @turn and (old @hearth).pot() is :scorching { 1 } else { 0 }
+
   // Unless she tends it, the hearth does just what the forecast supposed.
   claim if succeeds and action is not :tend(_) { @hearth == (old @hearth).after_turn() }
+
+  // The fire burns on through a chore that takes a turn, and the chore takes effect as that ends.
+  claim if succeeds and action is :tend(:top_up) {
+    @hearth.stack == (old @hearth).stack.after_turn() and @hearth.water == 32
+  }
+
+  claim if succeeds and action is :tend(:fetch_ember(column)) {
+    burned = (old @hearth).after_turn()
+    stack.is_put_on(burned.stack, column, :ember(3), @hearth.stack)
+      and @hearth.water == burned.water
+  }
 
   // Time can always be passed, a lane can always be walked, and fuel can be laid wherever it fits.
   claim if old @turn < clock.dawn {
@@ -147,6 +162,9 @@ pub fn Night.act(edit self, action: Action) {
   claim if not takes_a_turn(action) {
     every fuel: Fuel { fuel_in_yard(self, fuel) == fuel_in_yard(old self, fuel) }
   }
+
+  // It leaves the water alone, too.
+  claim if not takes_a_turn(action) { @hearth.water == old @hearth.water }
 
   if @is_over() { fail Refusal.night_is_over }
   match action {

@@ -58,6 +58,23 @@ test "topping up takes a turn, and fills the pot" {
   expect (night.turn, night.cooked, night.hearth.water) == (1, 1, hearth.full_pot)
 }
 
+test "the fire burns on while she tops up, and a dry pot scorches until the turn ends" {
+  var night = night_with("L s", 0)
+  night.act(:tend(:top_up))
+  expect night.hearth.stack.top(0) == :burning(:log, 5)
+  expect night.hearth.stack.top(1) == :burning(:straw, 2)
+  expect (night.cooked, night.scorched, night.hearth.water) == (0, 1, 32)
+}
+
+test "warm fuel goes cold while she fetches an ember, which arrives with all of its turns" {
+  var night = night_with("S l")
+  night.wait(2)
+  expect night.hearth.stack.top(1) == :unlit(:log, 8)
+  night.act(:tend(:fetch_ember(1)))
+  expect night.hearth.stack.piles[1] == [:unlit(:log, 0), :ember(3)]
+  expect (night.turn, night.hearth.water) == (3, 30)
+}
+
 test "an ember relights straw in a turn and husks in three, but can't simmer the pot" {
   var night = night_with("s - h")
   night.act(:tend(:fetch_ember(1)))

@@ -107,8 +107,15 @@ spec fn heat_of_pile(pile: [Piece]) -> Int { pile.sum(piece => Int(piece.heat())
 
 pub spec fn heat_left(stack: Stack) -> Int { stack.piles.sum(pile => heat_left_in_pile(pile)) }
 
+// Whether `after` is `before` with this piece on top of one pile, and nothing else changed.
+pub spec fn is_put_on(before: Stack, column: Column, piece: Piece, after: Stack) -> Bool {
+  after.piles[column] == before.piles[column] + [piece]
+    and every other in 0..width { other == column or after.piles[other] == before.piles[other] }
+}
+
 pub fn Stack.push(edit self, column: Column, piece: Piece) {
   require @has_room(column)
+  claim is_put_on(old self, column, piece, self)
   claim every fuel: Fuel {
     unlit_count(self, fuel)
       == unlit_count(old self, fuel) + if is_unlit(piece, fuel) { 1 } else { 0 }
