@@ -90,6 +90,14 @@ spec fn fuel_in_yard(night: Night, fuel: Fuel) -> Int {
   night.woodpile.count(fuel) + stack.unlit_count(night.hearth.stack, fuel)
 }
 
+// All the heat that's still to be had, from what's alight, what's stacked and the woodpile.
+spec fn heat_in_yard(night: Night) -> Int {
+  stack.heat_left(night.hearth.stack)
+    + night.woodpile.count(:straw) * stack.heat_left_in(:unlit(:straw, 0))
+    + night.woodpile.count(:husks) * stack.heat_left_in(:unlit(:husks, 0))
+    + night.woodpile.count(:log) * stack.heat_left_in(:unlit(:log, 0))
+}
+
 pub fn Night.act(edit self, action: Action) {
   claim if fails { identical(self, old self) }
   claim if succeeds {
@@ -166,6 +174,28 @@ pub fn Night.act(edit self, action: Action) {
   // It leaves the water alone, too.
   claim if not takes_a_turn(action) { @hearth.water == old @hearth.water }
 
+  // A piece is laid cold, only an unlit one is taken back, and the tongs change neither a piece's
+  // warmth nor its turns left. No other piece is touched.
+  claim if succeeds and action is :tend(:lay(fuel, column)) {
+    stack.is_put_on((old @hearth).stack, column, :unlit(fuel, 0), @hearth.stack)
+  }
+
+  claim if succeeds and action is :tend(:take_back(column)) {
+    (old @hearth).stack.piles[column].last() is some(piece)
+      and piece is :unlit(_, _)
+      and stack.is_put_on(@hearth.stack, column, piece, (old @hearth).stack)
+  }
+
+  claim if succeeds and action is :tend(:shift(from, to)) {
+    stack.is_moved((old @hearth).stack, from, to, @hearth.stack)
+  }
+
+  // The cakes never cook for nothing. Gifts and embers aside, nothing that she does adds heat to
+  // the yard, and each turn of cooking costs at least 3.
+  claim if action is not :join(_) | :tend(:fetch_ember(_)) {
+    heat_in_yard(self) + 3 * (@cooked - old @cooked) <= heat_in_yard(old self)
+  }
+
   if @is_over() { fail Refusal.night_is_over }
   match action {
     :wait => @pass_turn()
@@ -196,6 +226,7 @@ fn Night.walk(edit self, direction: Direction) {
 
 fn Night.pass_turn(edit self) {
   require not @is_over()
+  claim heat_in_yard(self) + 3 * (@cooked - old @cooked) <= heat_in_yard(old self)
 
   if @hearth.pot() is :simmering { @cooked += 1 }
   if @hearth.pot() is :scorching { @scorched += 1 }
@@ -217,6 +248,8 @@ fn Night.tend(edit self, chore: Chore) {
 }
 
 fn Night.lay(edit self, fuel: Fuel, column: Column) {
+  claim heat_in_yard(self) == heat_in_yard(old self)
+
   if @woodpile.count(fuel) == 0 { fail Refusal.none_left }
   if not @hearth.stack.has_room(column) { fail Refusal.pile_is_full }
   @woodpile.remove_one(fuel)
@@ -224,6 +257,8 @@ fn Night.lay(edit self, fuel: Fuel, column: Column) {
 }
 
 fn Night.take_back(edit self, column: Column) {
+  claim heat_in_yard(self) == heat_in_yard(old self)
+
   piece = @hearth.stack.top(column) else fail Refusal.pile_is_empty
   :unlit(fuel, _) = piece else fail Refusal.alight
   _ = @hearth.stack.pop(column)
@@ -232,6 +267,8 @@ fn Night.take_back(edit self, column: Column) {
 
 // The tongs move a piece as it is, alight or not.
 fn Night.shift(edit self, from: Column, to: Column) {
+  claim heat_in_yard(self) == heat_in_yard(old self)
+
   if @hearth.stack.top(from) is none { fail Refusal.pile_is_empty }
   if not @hearth.stack.has_room(to) { fail Refusal.pile_is_full }
   piece = @hearth.stack.pop(from)

@@ -35,6 +35,34 @@ test "the tongs move a piece that's alight" {
   expect sketch_of(night.hearth.stack) == "h sL" and night.turn == 0
 }
 
+test "the tongs leave a piece its turns and its warmth" {
+  var night = night_with("L l")
+  night.wait(4)
+  night.act(:tend(:shift(0, 3)))
+  night.act(:tend(:shift(1, 5)))
+  expect night.hearth.stack.top(3) == :burning(:log, 2)
+  expect night.hearth.stack.top(5) == :unlit(:log, 12)
+}
+
+test "one log cooks for six turns, however it's carried about" {
+  var night = night_with("L")
+  for column in 0..6 {
+    night.act(:tend(:shift(column, column + 1)))
+    night.wait(1)
+  }
+
+  night.wait(10)
+  expect night.cooked == 6
+}
+
+test "a piece is laid cold, even if it was warm when it was taken back" {
+  var night = night_with("L l")
+  night.wait(4)
+  night.act(:tend(:take_back(1)))
+  night.act(:tend(:lay(:log, 1)))
+  expect night.hearth.stack.top(1) == :unlit(:log, 0)
+}
+
 test "chores that make no sense are refused" {
   var night = night_with("L lll")
   expect night.act(:tend(:lay(:straw, 1))) fails :pile_is_full

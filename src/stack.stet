@@ -113,9 +113,21 @@ pub spec fn is_put_on(before: Stack, column: Column, piece: Piece, after: Stack)
     and every other in 0..width { other == column or after.piles[other] == before.piles[other] }
 }
 
+// Whether `after` is `before` with one pile's top piece moved, just as it was, onto another.
+pub spec fn is_moved(before: Stack, from: Column, to: Column, after: Stack) -> Bool {
+  piece = before.piles[from].last() else return false
+  if from == to { return after == before }
+  before.piles[from] == after.piles[from] + [piece]
+    and after.piles[to] == before.piles[to] + [piece]
+    and every other in 0..width {
+      other == from or other == to or after.piles[other] == before.piles[other]
+    }
+}
+
 pub fn Stack.push(edit self, column: Column, piece: Piece) {
   require @has_room(column)
   claim is_put_on(old self, column, piece, self)
+  claim heat_left(self) == heat_left(old self) + heat_left_in(piece)
   claim every fuel: Fuel {
     unlit_count(self, fuel)
       == unlit_count(old self, fuel) + if is_unlit(piece, fuel) { 1 } else { 0 }
@@ -126,6 +138,8 @@ pub fn Stack.push(edit self, column: Column, piece: Piece) {
 
 pub fn Stack.pop(edit self, column: Column) -> Piece {
   require not @piles[column].is_empty()
+  claim is_put_on(self, column, result, old self)
+  claim heat_left(self) == heat_left(old self) - heat_left_in(result)
   claim every fuel: Fuel {
     unlit_count(self, fuel)
       == unlit_count(old self, fuel) - if is_unlit(result, fuel) { 1 } else { 0 }
