@@ -85,6 +85,36 @@ spec fn takes_a_turn(action: Action) -> Bool {
   action is not :tend(:lay(_, _) | :take_back(_) | :shift(_, _))
 }
 
+spec fn is_possible(night: Night, chore: Chore) -> Bool {
+  piles = night.hearth.stack.piles
+  match chore {
+    :lay(fuel, column) => night.woodpile.count(fuel) > 0 and piles[column].size < 3
+    :take_back(column) => piles[column].last() is some(:unlit(_, _))
+    :shift(from, to) => piles[from].size > 0 and piles[to].size < 3
+    :top_up => night.hearth.water < 32
+    :fetch_ember(column) => night.hearth.stack.is_out() and piles[column].size < 3
+  }
+}
+
+spec fn is_allowed(night: Night, action: Action) -> Bool {
+  if night.turn >= 120 { return false }
+  match action {
+    :wait => true
+    :tend(chore) => night.spot == village.home and is_possible(night, chore)
+    :walk(direction) => night.spot.next(direction) is not none
+    :join(script) => script.steps().get(night.steps_done(script)) is some((place, _))
+      and place.spot() == night.spot
+      and night.calls.any(call => call.script == script and call.opens <= night.turn < call.closes)
+  }
+}
+
+// How much of one fuel she's given for this action.
+spec fn gift_for(night: Night, action: Action, fuel: Fuel) -> Int {
+  :join(script) = action else return 0
+  :errand(gift, count) = script.kind else return 0
+  if gift == fuel and night.steps_done(script) == script.steps().size - 1 { count } else { 0 }
+}
+
 // All the unlit pieces of one fuel, whether they're stacked or on the woodpile.
 spec fn fuel_in_yard(night: Night, fuel: Fuel) -> Int {
   night.woodpile.count(fuel) + stack.unlit_count(night.hearth.stack, fuel)
@@ -100,6 +130,7 @@ spec fn heat_in_yard(night: Night) -> Int {
 
 pub fn Night.act(edit self, action: Action) {
   claim if fails { identical(self, old self) }
+  claim @calls == old @calls
   claim if succeeds {
     @turn == old @turn + if takes_a_turn(action) { 1 } else { 0 }
   }
@@ -126,18 +157,8 @@ pub fn Night.act(edit self, action: Action) {
       and @hearth.water == burned.water
   }
 
-  // Time can always be passed, a lane can always be walked, and fuel can be laid wherever it fits.
-  claim if old @turn < clock.dawn {
-    match action {
-      :wait => succeeds
-      :walk(direction) => succeeds == ((old @spot).next(direction) is not none)
-      :tend(:lay(fuel, column)) => succeeds
-        == (old @spot == village.home
-          and (old @woodpile).count(fuel) > 0
-          and (old @hearth).stack.has_room(column))
-      else => true
-    }
-  }
+  // She's refused all that the rules forbid, and nothing else.
+  claim succeeds == is_allowed(old self, action)
 
   // She can only tend the fire at home, and only moves by walking one stretch of lane.
   claim if action is :tend(_) and old @spot != village.home { fails }
@@ -164,6 +185,12 @@ pub fn Night.act(edit self, action: Action) {
     action is :join(script)
       and (old self).next_step(script) is not none
       and @next_step(script) is none
+  }
+
+  claim if succeeds and takes_a_turn(action) {
+    every fuel: Fuel {
+      @woodpile.count(fuel) == (old @woodpile).count(fuel) + gift_for(old self, action, fuel)
+    }
   }
 
   // Stacking neither loses fuel nor makes it. As it counts unlit pieces, it can't light one either.

@@ -74,6 +74,14 @@ test "chores that make no sense are refused" {
   expect night.act(:tend(:fetch_ember(2))) fails :fire_is_lit
 }
 
+test "an ember needs room, and a fire with only an ember in it is still lit" {
+  var night = night_with("lll")
+  expect night.act(:tend(:fetch_ember(0))) fails :pile_is_full
+  night.act(:tend(:fetch_ember(3)))
+  expect night.act(:tend(:fetch_ember(4))) fails :fire_is_lit
+  expect night.act(:tend(:take_back(3))) fails :alight
+}
+
 test "the woodpile runs out" {
   var night = night_with("")
   for laid in 0..night.woodpile.count(:log) { night.act(:tend(:lay(:log, laid % 6))) }
