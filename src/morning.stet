@@ -1,6 +1,6 @@
 // How the cakes came out, and the record of her visits.
 import ./clock
-import ./night { Night }
+import ./night { Night, Visit }
 import ./scripts { Script }
 
 // Half an hour in a dry pot ruins the cakes, however long they simmered.
@@ -25,20 +25,44 @@ pub fn cakes_after(cooked: Int, scorched: Int) -> Cakes {
 
 pub fn cakes_of(tonight: Night) -> Cakes { cakes_after(tonight.cooked, tonight.scorched) }
 
-pub data Entry { script: Script, is_finished: Bool, line: Text }
+// An errand or a story: the visit in which she began it, and how far she got.
+pub data Entry { began: Visit, steps_done: Size }
 
-// Returns an entry for each errand or story, with the time and place at which she began it.
+pub fn Entry.is_finished(self) -> Bool { @steps_done >= @began.script.steps().size }
+
+pub fn Entry.line(self) -> Text {
+  script = @began.script
+  progress = "{@steps_done} of {script.steps().size}"
+  deed: Text = if @is_finished() { script.memory } else { "{script.title}: left after {progress}." }
+  "{clock.time_of(@began.turn)}  {@began.place.title.pad_end(8)} {deed}"
+}
+
+spec fn is_true_to(entry: Entry, visits: [Visit]) -> Bool {
+  script = entry.began.script
+  visits.find_where(visit => visit.script == script) is some(first)
+    and entry.began == visits[first]
+    and entry.steps_done == visits.count(visit => visit.script == script)
+}
+
+// Returns an entry for each errand or story, in the order that she began them.
 pub fn record(tonight: Night) -> List<Entry> {
-  var entries = List<Entry>()
-  for visit in tonight.visits {
-    script = visit.script
-    if entries.any(entry => entry.script == script) { continue }
+  // Nothing is made up, nothing is left out, and nothing is there twice.
+  claim every entry in result { is_true_to(entry, tonight.visits) }
+  claim every visit in tonight.visits {
+    result.count(entry => entry.began.script == visit.script) == 1
+  }
 
-    is_finished = tonight.next_step(script) is none
-    progress = "{tonight.steps_done(script)} of {script.steps().size}"
-    deed: Text = if is_finished { script.memory } else { "{script.title}: left after {progress}." }
-    line = "{clock.time_of(visit.turn)}  {visit.place.title.pad_end(8)} {deed}"
-    entries.push(Entry { script, is_finished, line })
+  var entries = List<Entry>()
+  for at, visit in tonight.visits {
+    invariant every entry in entries { is_true_to(entry, tonight.visits) }
+    invariant every earlier in tonight.visits[..at] {
+      entries.count(entry => entry.began.script == earlier.script) == 1
+    }
+
+    invariant every script: Script { entries.count(entry => entry.began.script == script) <= 1 }
+
+    if entries.any(entry => entry.began.script == visit.script) { continue }
+    entries.push(Entry { began: visit, steps_done: tonight.steps_done(visit.script) })
   }
 
   entries
@@ -61,6 +85,6 @@ pub fn report(tonight: Night, number: u32) -> Text {
     "Night {number}. The cakes: {cakes_of(tonight).title.lower_ascii()}.",
     tally(tonight),
   ]
-  for entry in record(tonight) { lines.push(entry.line) }
+  for entry in record(tonight) { lines.push(entry.line()) }
   lines.join("\n")
 }

@@ -25,3 +25,11 @@ test "the record has what she began, in order, and only counts what she finished
     "20:50  Well     Washed forty leaves with little Bống.",
   ]
 }
+
+test "an errand that ends somewhere else is recorded where she began it" {
+  var tonight = Night.new([Call { script: :branch, opens: 0, closes: 99 }])
+  expect record(tonight).is_empty()
+  for (place, _) in Script.branch.steps() { visit(edit tonight, place, :branch, 1) }
+  expect record(tonight).map(entry => entry.line())
+    == ["20:35  Garden   Carried peach blossom to the hall's altar."]
+}

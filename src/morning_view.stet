@@ -30,9 +30,9 @@ pub fn draw(edit frame: Frame, tonight: Night, number: u32) {
   entries = morning.record(tonight)
   if entries.is_empty() { put(edit frame, 2, 9, "You visited nobody.", :faint) }
   for index, entry in entries {
-    (mark, ink) = calls_view.mark_of(entry.script)
+    (mark, ink) = calls_view.mark_of(entry.began.script)
     put(edit frame, 2, 9 + index, "{mark} ", ink)
-    paint.add(edit frame, entry.line, if entry.is_finished { :plain } else { :faint })
+    paint.add(edit frame, entry.line(), if entry.is_finished() { :plain } else { :faint })
   }
 
   paint.put_keys(edit frame, 23, [("n", "another night"), ("r", "this night again"), ("q", "quit")])

@@ -110,5 +110,5 @@ test "any call can be answered without spoiling the cakes, whenever it opens" {
 test "a night has room for many visits" {
   dawn = play(schedule.for_night(u32(each(1..=10))))
   expect morning.cakes_of(dawn) == :perfect
-  expect morning.record(dawn).count(entry => entry.is_finished) >= 6
+  expect morning.record(dawn).count(entry => entry.is_finished()) >= 6
 }
