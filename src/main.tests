@@ -25,6 +25,18 @@ test "the morning's record is left on the terminal" {
   expect main() == 0 and Stdout.out.contains("The cakes: wet rice in a leaf.")
 }
 
+test "--night picks the night" {
+  run_as_written()
+  Env.arguments = ["--night", "4"]
+  Stdin.after(1s, " ".repeat(121) + "q")
+  expect main() == 0 and Stdout.out.contains("Night 4. The cakes")
+}
+
+test "a night that isn't a number in range is refused" {
+  Env.arguments = ["--night", each("four", "-1", "4294967296")]
+  expect main() == 2
+}
+
 test "Ctrl-C isn't a success" {
   run_as_written()
   Stdin.after(1s, "\x03")

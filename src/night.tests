@@ -8,6 +8,14 @@ fn Night.wait(edit self, turns: Int) {
   for _ in 0..turns { @act(:wait) }
 }
 
+test "a night begins at home, with Grandmother's fire, a full pot and nothing done" {
+  night = Night.new([])
+  expect night.hearth == Hearth { stack: stack_of("LH lh"), water: 32 }
+  expect Fuel.all.map(fuel => night.woodpile.count(fuel)) == [14, 22, 12]
+  expect (night.turn, night.cooked, night.scorched) == (0, 0, 0)
+  expect night.is_at_home() and night.visits.is_empty()
+}
+
 test "only simmering turns cook the cakes" {
   var cooling = night_with("L"), boiling = night_with("SS L"), drying = night_with("L", 2)
   cooling.wait(10)

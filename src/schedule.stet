@@ -41,6 +41,20 @@ test "every night has each script once" (number: u32) {
   expect Script.all.all(script => calls.count(call => call.script == script) == 1)
 }
 
+// player.tests wins each of these calls, so a night that had any other might not be winnable.
+test "every night's calls keep to the same hours, and are listed as they open" (number: u32) {
+  calls = for_night(number)
+  errands = calls.filter(call => not call.script.is_story() and call.script is not :bell)
+  stories = calls.filter(call => call.script.is_story())
+  expect errands.map(call => call.opens) == [0, 4, 18, 34, 52, 66, 80]
+  expect stories.map(call => call.opens) == [0, 22, 42, 64, 86]
+  expect (errands + stories).all(call => call.closes == call.opens + 28)
+  expect calls.map(call => call.opens).is_sorted()
+
+  bell = calls.first_where(call => call.script is :bell) else panic("no bell")
+  expect clock.time_of(bell.opens) == "23:55" and clock.time_of(bell.closes) == "00:25"
+}
+
 test "a night's number decides its schedule" {
   expect for_night(1) == for_night(1) and for_night(1) != for_night(2)
 }

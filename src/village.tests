@@ -21,3 +21,8 @@ test "the way home takes as long as it was said to, from anywhere" {
 
   expect spot == home and way(spot, home) is none
 }
+
+// The claim on the log of visits knows a place by its spot.
+test "no two places share a spot" {
+  expect Set.of(Place.all.map(place => place.spot())).size == Place.all.size
+}
