@@ -1,0 +1,113 @@
+import random
+
+const keys: [Key] = [
+  :up,
+  :down,
+  :left,
+  :right,
+  :tab,
+  :enter,
+  :backspace,
+  :delete,
+  :char(' '),
+  :char('1'),
+  :char('2'),
+  :char('3'),
+  :char('x'),
+  :char(','),
+  :char('.'),
+  :char('<'),
+  :char('>'),
+  :char('w'),
+  :char('e'),
+  :char('h'),
+  :char('?'),
+  :char('n'),
+  :char('r'),
+]
+
+// README.md's table of keys, written out again. Returns none for a key that leaves the night alone.
+fn action_at_the_fire(key: Key, cursor: Column) -> Action? {
+  match key {
+    :char('1') => :tend(:lay(:straw, cursor))
+    :char('2') => :tend(:lay(:husks, cursor))
+    :char('3') => :tend(:lay(:log, cursor))
+    :char('x') | :backspace | :delete => :tend(:take_back(cursor))
+    :char(',' | '<') => :tend(:shift(cursor, try Column.of(cursor - 1)))
+    :char('.' | '>') => :tend(:shift(cursor, try Column.of(cursor + 1)))
+    :char('w') => :tend(:top_up)
+    :char('e') => :tend(:fetch_ember(cursor))
+    else => none
+  }
+}
+
+fn action_in_the_lanes(key: Key, tonight: Night) -> Action? {
+  here = Script.all.filter(script => tonight.place_to_join(script) is not none)
+  begun = tonight.visits.map(visit => visit.script).filter(script => here.has(script))
+  match key {
+    :up => :walk(:north)
+    :down => :walk(:south)
+    :left => :walk(:west)
+    :right => :walk(:east)
+    :char('h') => :walk(try village.way(tonight.spot, village.home))
+    :enter => :join(try (begun.last() else here.first()))
+    :char('1') => :join(try here.get(0))
+    :char('2') => :join(try here.get(1))
+    :char('3') => :join(try here.get(2))
+    else => none
+  }
+}
+
+fn action_of(key: Key, app: App) -> Action? {
+  if app.pause is not none { return none }
+  if key == :char(' ') { return :wait }
+  match app.scene {
+    :yard => action_at_the_fire(key, app.cursor)
+    :lanes => action_in_the_lanes(key, app.night)
+  }
+}
+
+// The claims on `Night.act` only hold for the game if the keys change the night in no other way.
+test "all night, a key does its one action or nothing at all" (number: u32, seed: u32) {
+  var app = App.new(number), rng = random.new(seed)
+  var expected = Night.new(schedule.for_night(number))
+  while not expected.is_over() {
+    key = keys[rng.below(keys.size)]
+    if action_of(key, app) is some(action) {
+      expected.act(action) catch _ {}
+    }
+
+    app.press(key)
+    expect (key, app.night) == (key, expected)
+  }
+}
+
+test "where three calls meet, each digit picks its own" {
+  (digit, script) = each(('1', Script.calf), ('2', Script.couplet), ('3', Script.prince))
+  var tonight =
+    Night.new(Script.all.map(other => schedule.Call { script: other, opens: 0, closes: 99 }))
+  for errand in [Script.calf, :couplet, :couplet] {
+    (place, _) = tonight.next_step(errand) else panic("it isn't finished")
+    walk_to(edit tonight, place)
+    tonight.act(:join(errand))
+  }
+
+  walk_to(edit tonight, :widow)
+  var app = App { night_number: 1, night: tonight, scene: :lanes }
+  app.press(:char(Char(digit)))
+  expect app.night.visits[3..].map(visit => visit.script) == [script]
+}
+
+fn walk_to(edit tonight: Night, place: village.Place) {
+  while village.way(tonight.spot, place.spot()) is some(direction) { tonight.act(:walk(direction)) }
+}
+
+test "in the morning, the night's keys leave the record as it is" {
+  var app = App.new(1)
+  while not app.night.is_over() { app.press(:char(' ')) }
+  dawn = app.night
+  for key in keys {
+    if key is not :char('n' | 'r') { app.press(key) }
+    expect app.night == dawn
+  }
+}
