@@ -74,7 +74,7 @@ fn after_a_trip(tonight: Night, trips: [List<Action>]) -> Night? {
   none
 }
 
-fn play(calls: [Call]) -> Night {
+pub fn play(calls: [Call]) -> Night {
   trips = calls.map(call => round_trip(call.script))
   var tonight = Night.new(copy calls)
   while not tonight.is_over() {

@@ -2,6 +2,7 @@
 import random
 import ./clock
 import ./night { Night }
+import ./player
 import ./schedule { Call }
 import ./scripts { Script }
 import ./village
@@ -23,6 +24,11 @@ fn screen_after(keys: Str) -> Text {
   render(edit app, keys)
 }
 
+fn screen_of(take tonight: Night) -> Text {
+  var app = App { night_number: 1, night: tonight }
+  render(edit app, "")
+}
+
 test "the fire burns down a turn at a time" {
   expect screen_after("").contains("log  6")
   expect screen_after("  ").contains("log  4")
@@ -33,6 +39,34 @@ test "the forecast counts down, and says when the simmer has stopped" {
   expect screen_after(" ".repeat(11)).contains("Simmers 1 turn,")
   expect screen_after(" ".repeat(12)).contains("No simmer! The fire is out")
   expect screen_after(" ".repeat(12) + "e").contains("No simmer! The pot is too cool.")
+}
+
+test "the top rows give the time, the water, the heat and its chart" {
+  rows = screen_after("  ").lines().map(row => row.words().list().join(" "))
+  expect rows[0] == "20:10 Dawn in 118 Cooked 2/108 Water 30 Heat 5 (simmer 3-10)"
+
+  // The heat is 5, then 7 once the second husks catch, 5 once the logs change over, and last 3.
+  expect rows[1] == "Simmers 10 turns, then it is too cool ▃▄▄▄▃▃▃▂▂▂" + "·".repeat(26)
+}
+
+test "the forecast warns of boiling over, and those turns don't cook" {
+  // Straw on both of Grandmother's piles takes the heat from 5 to 9, 13 and 11.
+  straw = left + "1" + left + "1"
+  expect screen_after(straw).contains("Simmers 2 turns, then it boils over")
+  expect screen_after(straw + "  ").contains("No simmer! The pot boils over.")
+  boiled = screen_after(straw + "    ")
+  expect boiled.contains("Cooked 2/") and boiled.contains("Water 24")
+}
+
+// Each straw is laid in the last turn of the piece before it, and makes the fire two turns longer.
+fn feeding_straw(count: Size) -> Text { left + " ".repeat(11) + "1  ".repeat(count) }
+
+test "a pot that's never topped up boils dry as forecast, and six turns of that burn the cakes" {
+  expect screen_after(feeding_straw(10) + "1").contains("Simmers 1 turn, then it boils dry")
+  expect screen_after(feeding_straw(11)).contains("No simmer! The pot boils dry.")
+  expect screen_after(feeding_straw(12) + " ".repeat(120)).contains("Wet rice in a leaf")
+  burnt = screen_after(feeding_straw(13) + " ".repeat(120))
+  expect burnt.contains("Burnt to the pot") and burnt.contains("Simmered 32 of 120 turns")
 }
 
 test "Grandmother's advice makes the simmer longer, and taking the fuel back undoes that" {
@@ -114,6 +148,48 @@ test "dawn brings the cakes and the record, wherever she is" {
   screen = screen_after("\t" + up + left + "  \r\r\r" + " ".repeat(200))
   expect screen.contains("Wet rice in a leaf")
   expect screen.contains("! 20:20  Well     Washed forty leaves with little Bống.")
+}
+
+test "the morning has room for every call, in the order that she began them" {
+  round: List<Script> = [
+    :calf,
+    :prince,
+    :pole,
+    :melon,
+    :boat,
+    :stove,
+    :branch,
+    :moon,
+    :couplet,
+    :flour,
+    :leaves,
+    :demons,
+    :bell,
+  ]
+  expect round.size == Script.all.size
+  var tonight = Night.new(round.map(script => Call { script, opens: 0, closes: clock.dawn }))
+  var diary = List<Text>()
+  for script in round {
+    (place, _) = script.steps()[0]
+    while village.way(tonight.spot, place.spot()) is some(direction) {
+      tonight.act(:walk(direction))
+    }
+
+    time = clock.time_of(tonight.turn)
+    diary.push("{time} {place.title} {script.title}: left after 1 of {script.steps().size}.")
+    tonight.act(:join(script))
+  }
+
+  while not tonight.is_over() { tonight.act(:wait) }
+  rows = screen_of(tonight).lines()
+  expect rows[9..22].map(row => row.words().list()[1..].join(" ")) == diary
+  expect rows[8].contains("Ran 0 of 8 errands. Heard 0 of 5 stories.") and rows[22].is_blank()
+}
+
+test "a night that's well played ends with the cakes cooked through" {
+  screen = screen_of(player.play([Call { script: :prince, opens: 0, closes: 28 }]))
+  expect screen.contains("Green, soft and cooked through")
+  expect screen.contains("Ran 0 of 8 errands. Heard 1 of 5 stories.")
 }
 
 test "in the morning she can play the same night again, or the next" {
