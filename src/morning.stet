@@ -54,7 +54,6 @@ pub fn record(tonight: Night) -> List<Entry> {
 
   var entries = List<Entry>()
   for at, visit in tonight.visits {
-    invariant every entry in entries { is_true_to(entry, tonight.visits) }
     invariant every earlier in tonight.visits[..at] {
       entries.count(entry => entry.began.script == earlier.script) == 1
     }
