@@ -151,7 +151,11 @@ pub fn Stack.pop(edit self, column: Column) -> Piece {
 // Returns the heat that the whole fire gives the pot in a turn.
 pub fn Stack.heat(self) -> Int { @piles.sum(pile => pile.sum(piece => Int(piece.heat()))) }
 
-pub fn Stack.is_out(self) -> Bool { @piles.all(pile => pile.all(piece => piece is :unlit(_, _))) }
+pub fn Stack.is_out(self) -> Bool {
+  claim result == (@heat() == 0)
+
+  @piles.all(pile => pile.all(piece => piece is :unlit(_, _)))
+}
 
 fn Stack.heat_from(self, column: Int, level: Int) -> Heat {
   if @piles.get(column) is some(pile) and pile.get(level) is some(piece) { piece.heat() } else { 0 }
