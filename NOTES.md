@@ -25,6 +25,8 @@
   needs 20, and gives 3 for 6 turns.
 - The pot simmers at 3 to 10 heat in all. A full pot has 32 measures of water. Simmering uses one a
   turn, and boiling over uses three. A dry pot scorches at 3 heat or more.
+- A piece is laid cold, even if it was warm when it was taken back. The tongs move a piece with its
+  warmth or its turns left. Nothing that's alight can go back on the woodpile.
 - Stacking is free. Topping up and fetching an ember each take a turn, and take effect as it ends.
 - An ember can only be fetched when nothing is alight. It gives 2 heat for 3 turns.
 - The cakes are cooked through at 108 simmering turns, hard at the heart from 90, half cooked from

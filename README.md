@@ -21,20 +21,49 @@ For a first fire, press a key to close the help, and then `3` `2` `→` `3` `2`.
 12 turns to 20.
 
 ## What's proved
+The fire and the pot:
 - In each turn, a piece catches exactly when the heat from its neighbors, added to what it has
   gathered without going cold, reaches what it needs. A dead fire never restarts by itself.
+- A burning piece or an ember has one turn less after each turn, and is gone after its last. All the
+  heat that the pot gets is gone from the stack.
+- The pot simmers when it has water and 3 to 10 heat, and that uses one measure. With more heat it
+  boils over, and uses three, or all that's left. It scorches just when it's dry at 3 heat or more.
 - If nobody touches the hearth, the pot simmers for every turn of the forecast, and not in the next.
-  Waiting, walking and visiting each burn the fire for exactly one turn, and don't touch it.
-- The count toward cooking goes up by one in each simmering turn, and at no other time.
-- The fire can't be tended away from home, and she moves only by one stretch of lane in a turn.
-- Laying, moving and taking back fuel take no time, and neither lose an unlit piece nor make one.
-- The log of visits gains an entry only when she helps or listens while that call is open, and the
-  entry has the true time and place.
+
+What she does:
+- Each turn that she spends burns the fire for exactly one turn. Waiting, walking and visiting don't
+  touch it otherwise. Topping up and fetching an ember take effect as their turn ends.
+- The count toward cooking goes up by one in each simmering turn, and at no other time. So does the
+  count toward burning, in each scorching turn.
+- Laying, moving and taking back fuel take no time, and leave the water and the other pieces alone.
+  They never lose a piece or make one, alight or not. A piece is laid cold, and the tongs change
+  neither its warmth nor its turns left.
+- Apart from an errand's gift or an ember, nothing adds to the heat that's left in the yard. A gift
+  comes with the errand's last step, and is just what that errand offers.
+- The fire can't be tended away from home, and she moves by at most one spot in a turn.
+- Before dawn, she can always wait, and can do any chore at home that has the fuel or the room that
+  it needs. But only unlit fuel can be taken back, and only a dead fire gets an ember. She can help
+  or listen just when the call is open and she's at its next step. A refusal changes nothing.
+
+The morning:
+- The log of visits gains an entry just when she helps or listens, with the true time and place.
+- The record has one entry for each errand or story in that log, and no other. The entry holds her
+  first visit, and the number of steps that she took.
+
+These proofs are about one action or one turn, and stop short of the keys and the screen. They say
+nothing of a call that panics. Any index or sum that the compiler can't prove safe is checked as the
+game runs.
 
 ## What's only tested
-- The keys and all that's drawn, including each piece's "in 3" and the forecast as it's shown.
-- The map and its distances, the order of an errand's steps, and the size of its gift.
-- Turning the log of visits into the morning's record.
+- That each key does its one action, and changes the night in no other way.
+- All that's drawn or printed, including each piece's "in 3", the forecast as it's shown, and the
+  record's order, wording and totals.
+- How the cakes come out. It's proved that a count of 6 scorching turns means burnt, and that
+  otherwise 108 simmering turns means cooked through. Passing the night's counts to that rule is
+  only tested, as are the grades in between.
+- The heat that each fuel needs to catch, and the fire and the woodpile that a night begins with.
+- The map, with its lanes, places and distances, and the hours of the calls.
+- Which reason a refusal gives.
 - That every night can be won. A scripted player answers each call, at each time that it can open,
   and still cooks the cakes through.
 
