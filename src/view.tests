@@ -29,6 +29,17 @@ fn screen_of(take tonight: Night) -> Text {
   render(edit app, "")
 }
 
+fn walk_to(edit tonight: Night, spot: village.Spot) {
+  while village.way(tonight.spot, spot) is some(direction) { tonight.act(:walk(direction)) }
+}
+
+// Walks to the next step of an errand or a story, and takes it.
+fn take_step(edit tonight: Night, script: Script) {
+  (place, _) = tonight.next_step(script) else panic("it isn't finished")
+  walk_to(edit tonight, place.spot())
+  tonight.act(:join(script))
+}
+
 test "the fire burns down a turn at a time" {
   expect screen_after("").contains("log  6")
   expect screen_after("  ").contains("log  4")
@@ -142,6 +153,16 @@ test "where there's a choice, Enter carries on with what she chose" {
   var app = App { night_number: 1, night: Night.new(copy calls[..]) }
   screen = render(edit app, "\t" + up + up + left + "2\r2")
   expect screen.contains("1 Ring the midnight bell 0/3  Enter Hear of the Buddha's robe 3/5")
+}
+
+test "on night 96, all three choices at Bà Nụ's can be read" {
+  var app = App.new(96)
+  for script in [Script.calf, :couplet, :couplet] { take_step(edit app.night, script) }
+  walk_to(edit app.night, village.Place.widow.spot())
+  screen = render(edit app, "\t")
+  expect screen.contains("1 Find Anh Tuấn's calf 1/3")
+  expect screen.contains("Enter Take a couplet to Bà Nụ 2/3")
+  expect screen.contains("3 Hear how the cakes began 0/5")
 }
 
 test "dawn brings the cakes and the record, wherever she is" {
