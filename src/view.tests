@@ -5,7 +5,7 @@ import ./night { Night }
 import ./player
 import ./schedule { Call }
 import ./scripts { Script }
-import ./village
+import ./village { Place, Spot }
 
 const up = "\x1b[A"
 const down = "\x1b[B"
@@ -29,7 +29,7 @@ fn screen_of(take tonight: Night) -> Text {
   render(edit app, "")
 }
 
-fn walk_to(edit tonight: Night, spot: village.Spot) {
+fn walk_to(edit tonight: Night, spot: Spot) {
   while village.way(tonight.spot, spot) is some(direction) { tonight.act(:walk(direction)) }
 }
 
@@ -158,7 +158,7 @@ test "where there's a choice, Enter carries on with what she chose" {
 test "on night 96, all three choices at Bà Nụ's can be read" {
   var app = App.new(96)
   for script in [Script.calf, :couplet, :couplet] { take_step(edit app.night, script) }
-  walk_to(edit app.night, village.Place.widow.spot())
+  walk_to(edit app.night, Place.widow.spot())
   screen = render(edit app, "\t")
   expect screen.contains("1 Find Anh Tuấn's calf 1/3")
   expect screen.contains("Enter Take a couplet to Bà Nụ 2/3")
@@ -269,11 +269,49 @@ const all_keys: [Str] = [
   "?",
 ]
 
+fn random_keys(edit rng: random.Rng) -> Text {
+  List.filled_by(10, _ => all_keys[rng.below(all_keys.size)]).join("")
+}
+
+// A frame drops whatever falls outside it, so this draws on a larger one as well, and compares.
+fn expect_nothing_cut_off(app: App) {
+  var screen = Frame.new((80, 24)), roomy = Frame.new((160, 48))
+  draw(edit screen, app, 0)
+  draw(edit roomy, app, 0)
+  expect screen.text().trim_end() == roomy.text().trim_end()
+}
+
+test "from dusk to dawn, nothing runs off the screen" (number: u32, seed: u32) {
+  var app = App.new(number), rng = random.new(seed)
+  while not app.night.is_over() {
+    _ = render(edit app, random_keys(edit rng))
+    expect_nothing_cut_off(app)
+  }
+}
+
+test "whichever calls meet at a place, each is shown whole, and so are the keys" {
+  place = each(Place.all)
+  local = Script.all.filter(script => script.steps().any(step => step.0 == place))
+  var tonight = Night.new(local.map(script => Call { script, opens: 0, closes: clock.dawn }))
+  for script in local {
+    for _ in 0..each(0..=script.steps().size) { take_step(edit tonight, script) }
+  }
+
+  walk_to(edit tonight, place.spot())
+  var app = App { night_number: 1, night: tonight, scene: :lanes }
+  expect_nothing_cut_off(app)
+  screen = render(edit app, "")
+  for script in app.choices() {
+    expect screen.contains("{script.title} {tonight.steps_done(script)}/{script.steps().size}")
+  }
+
+  expect screen.contains("←↑↓→ walk  h a step toward home")
+  expect screen.contains("Tab the fire  Space wait  ? help  q quit")
+}
+
 test "whatever keys are pressed, the forecast on the screen comes true" (number: u32, seed: u32) {
   var app = App.new(number), rng = random.new(seed)
-  for _ in 0..rng.below(60) {
-    _ = render(edit app, List.filled_by(10, _ => all_keys[rng.below(all_keys.size)]).join(""))
-  }
+  for _ in 0..rng.below(60) { _ = render(edit app, random_keys(edit rng)) }
 
   screen = render(edit app, "!")
   if app.night.is_over() { return }
