@@ -24,8 +24,14 @@ const stacking_keys = [
   ("↑↓", "look ahead"),
 ]
 
-const walking_keys = [("←↑↓→", "walk"), ("h", "a step toward home")]
-const lanes_keys = [("Tab", "the fire"), ("Space", "wait"), ("?", "help"), ("q", "quit")]
+const lanes_keys = [
+  ("←↑↓→", "walk"),
+  ("h", "a step toward home"),
+  ("Tab", "the fire"),
+  ("Space", "wait"),
+  ("?", "help"),
+  ("q", "quit"),
+]
 
 const yard_keys = [
   ("Tab", "the lanes"),
@@ -84,7 +90,6 @@ fn draw(edit frame: Frame, app: App, beat: Size) {
       lanes_view.draw(edit frame, app.night)
       calls_view.draw(edit frame, 3, app.night)
       draw_choices(edit frame, app)
-      put_keys(edit frame, 22, walking_keys)
       put_keys(edit frame, 23, lanes_keys)
     }
   }
@@ -98,9 +103,10 @@ fn draw_message(edit frame: Frame, message: Message) {
   }
 }
 
+// Three calls can meet at a place, and a row has room for two.
 fn draw_choices(edit frame: Frame, app: App) {
-  put(edit frame, 0, 21, " ")
   for index, script in app.choices() {
+    if index % 2 == 0 { put(edit frame, 0, 21 + index / 2, " ") }
     paint.add(
       edit frame,
       if script == app.usual_choice() { "Enter" } else { "{index + 1}" },
