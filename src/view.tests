@@ -244,6 +244,21 @@ test "a window that's too small says so" {
   expect render(edit app, "", each((79, 24), (80, 23))).contains("at least 80 by 24")
 }
 
+test "the night doesn't go by behind the notice that the window is too small" {
+  var app = App.new(1)
+  _ = render(edit app, "   ", (70, 20))
+  expect app.night.turn == 0
+}
+
+test "in a window that's too small, q asks where she can see it, and y quits" {
+  var app = App.new(1)
+  _ = render(edit app, " ")
+  expect render(edit app, "q", (70, 20)).contains("Press y to quit")
+  expect render(edit app, "n", (70, 20)).contains("at least 80 by 24") and not app.has_quit
+  _ = render(edit app, "qy", (70, 20))
+  expect app.has_quit
+}
+
 test "a screen of any size can be drawn" (columns: u8, rows: u8) {
   var app = App.new(1)
   _ = render(edit app, "", (Int(columns), Int(rows)))
