@@ -288,6 +288,23 @@ fn random_keys(edit rng: random.Rng) -> Text {
   List.filled_by(10, _ => all_keys[rng.below(all_keys.size)]).join("")
 }
 
+test "in any window, a key that changes the game changes the screen" (number: u32, seed: u32) {
+  sizes = [(80, 24), (132, 50), (79, 24), (80, 23), (24, 2)]
+  keys = all_keys + ["q", "n", "r"]
+  var app = App.new(number), rng = random.new(seed)
+  for _ in 0..rng.below(140) { app.press(:char(' ')) }
+  for _ in 0..30 {
+    (key, size) = (keys[rng.below(keys.size)], sizes[rng.below(sizes.size)])
+    before = app
+    screen = render(edit app, "", size)
+    is_unseen = render(edit app, key, size) == screen
+    if app.has_quit { return }
+    if is_unseen {
+      expect (key, size, app.night, app.pause) == (key, size, before.night, before.pause)
+    }
+  }
+}
+
 // A frame drops whatever falls outside it, so this draws on a larger one as well, and compares.
 fn expect_nothing_cut_off(app: App) {
   var screen = Frame.new((80, 24)), roomy = Frame.new((160, 48))
