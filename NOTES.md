@@ -38,3 +38,4 @@
 - The record lists each errand or story that she began, with the time and place of its first step.
   It's printed again if she quits in the morning.
 - Dawn ends the night wherever she is, and being away from home then costs nothing.
+- In a window that's smaller than 80 by 24, the only keys that work are those for quitting.

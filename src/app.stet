@@ -40,6 +40,11 @@ pub fn App.press(edit self, key: Key) {
   }
 }
 
+// While she can't see the game, all that she can do is quit.
+pub fn App.press_while_hidden(edit self, key: Key) {
+  if key == :char('q') or @pause is some(:asking_to_quit) { @press(key) }
+}
+
 // A night isn't saved, so one that has begun takes a second key to abandon.
 fn App.ask_to_quit(edit self) {
   if @night.turn == 0 { @has_quit = true } else { @pause = :asking_to_quit }

@@ -43,26 +43,37 @@ const yard_keys = [
 ]
 
 pub fn show(edit app: App) {
-  ui.on_event(event => {
-    :key(key, :plain) = event else return false
-    app.press(key)
-    if app.has_quit { ui.quit() }
-    true
-  })
-
   _ = ui.every("flicker", beat_period)
   beat = Size(ui.elapsed().ms() / beat_period.ms())
-  ui.canvas((edit frame) => draw_centered(edit frame, app, beat))
+
+  ui.with_size((columns, rows) => {
+    has_room = columns >= paint.columns and rows >= paint.rows
+    ui.on_event(event => {
+      :key(key, :plain) = event else return false
+      if has_room { app.press(key) } else { app.press_while_hidden(key) }
+      if app.has_quit { ui.quit() }
+      true
+    })
+
+    ui.canvas((edit window) => {
+      window.put_frame(0, 0, paint.blank((window.columns, window.rows)))
+      if has_room { draw_centered(edit window, app, beat) } else { draw_notice(edit window, app) }
+    })
+  })
+}
+
+// This is all that a window shows if it's too small for the game.
+fn draw_notice(edit window: Frame, app: App) {
+  if app.pause is some(:asking_to_quit) {
+    put(edit window, 0, 0, "Lose this night?", :danger)
+    put(edit window, 0, 1, "Press y to quit.", :danger)
+  } else {
+    put(edit window, 0, 0, "Please make the window")
+    put(edit window, 0, 1, "at least {paint.columns} by {paint.rows}.")
+  }
 }
 
 fn draw_centered(edit window: Frame, app: App, beat: Size) {
-  window.put_frame(0, 0, paint.blank((window.columns, window.rows)))
-  if window.columns < paint.columns or window.rows < paint.rows {
-    put(edit window, 0, 0, "Please make the window")
-    put(edit window, 0, 1, "at least {paint.columns} by {paint.rows}.")
-    return
-  }
-
   var frame = paint.blank((paint.columns, paint.rows))
   draw(edit frame, app, beat)
   window.put_frame((window.columns - paint.columns) / 2, (window.rows - paint.rows) / 2, frame)

@@ -259,6 +259,16 @@ test "in a window that's too small, q asks where she can see it, and y quits" {
   expect app.has_quit
 }
 
+test "the keys stop and start as the window is resized" {
+  var app = App.new(1), session = ui.Session.new((80, 24))
+  for (size, turn) in [((80, 24), 1), ((79, 24), 1), ((100, 30), 2), ((0, 0), 2), ((80, 24), 3)] {
+    session.resize(size)
+    session.send_keys(" ")
+    _ = session.render((edit provider) => with ui.View = edit provider { show(edit app) })
+    expect (size, app.night.turn) == (size, turn)
+  }
+}
+
 test "a screen of any size can be drawn" (columns: u8, rows: u8) {
   var app = App.new(1)
   _ = render(edit app, "", (Int(columns), Int(rows)))
