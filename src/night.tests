@@ -52,6 +52,13 @@ test "the tongs leave a piece its turns and its warmth" {
   expect night.hearth.stack.top(5) == :unlit(:log, 12)
 }
 
+test "the tongs can put a piece back where it was, even on a full pile" {
+  sketch = each("L", "hL", "shL")
+  var night = night_with(sketch, 9)
+  night.act(:tend(:shift(0, 0)))
+  expect night == night_with(sketch, 9)
+}
+
 test "one log cooks for six turns, however it's carried about" {
   var night = night_with("L")
   for column in 0..6 {
