@@ -90,7 +90,10 @@ spec fn is_possible(night: Night, chore: Chore) -> Bool {
   match chore {
     :lay(fuel, column) => night.woodpile.count(fuel) > 0 and piles[column].size < 3
     :take_back(column) => piles[column].last() is some(:unlit(_, _))
-    :shift(from, to) => piles[from].size > 0 and piles[to].size < 3
+    :shift(from, to) => {
+      left_there = piles[to].size - if from == to { 1 } else { 0 }
+      piles[from].size > 0 and left_there < 3
+    }
     :top_up => night.hearth.water < 32
     :fetch_ember(column) => night.hearth.stack.is_out() and piles[column].size < 3
   }
