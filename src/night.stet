@@ -300,7 +300,7 @@ fn Night.shift(edit self, from: Column, to: Column) {
   claim heat_in_yard(self) == heat_in_yard(old self)
 
   if @hearth.stack.top(from) is none { fail Refusal.pile_is_empty }
-  if not @hearth.stack.has_room(to) { fail Refusal.pile_is_full }
+  if to != from and not @hearth.stack.has_room(to) { fail Refusal.pile_is_full }
   piece = @hearth.stack.pop(from)
   @hearth.stack.push(to, piece)
 }
