@@ -14,16 +14,21 @@ pub table Cakes | title: Str                       | remark: Str {
   burnt         | "Burnt to the pot"               | "The whole lane can smell it. By noon, three neighbors have each happened to bring round a spare cake."
 }
 
-pub fn cakes_after(cooked: Int, scorched: Int) -> Cakes {
-  claim (result is :perfect) == (cooked >= 108 and scorched < 6)
-  claim (result is :burnt) == (scorched >= 6)
-
+fn cakes_after(cooked: Int, scorched: Int) -> Cakes {
   if scorched >= turns_to_burn { return :burnt }
   if cooked >= night.turns_to_cook { return :perfect }
   if cooked >= 90 { :firm } else if cooked >= 54 { :underdone } else { :raw }
 }
 
-pub fn cakes_of(tonight: Night) -> Cakes { cakes_after(tonight.cooked, tonight.scorched) }
+pub fn cakes_of(tonight: Night) -> Cakes {
+  // The verdict goes by the night's own counts, so no turn but a simmering one helps the cakes.
+  claim (result is :perfect) == (tonight.cooked >= 108 and tonight.scorched < 6)
+  claim (result is :firm) == (90 <= tonight.cooked < 108 and tonight.scorched < 6)
+  claim (result is :underdone) == (54 <= tonight.cooked < 90 and tonight.scorched < 6)
+  claim (result is :burnt) == (tonight.scorched >= 6)
+
+  cakes_after(tonight.cooked, tonight.scorched)
+}
 
 // An errand or a story: the visit in which she began it, and how far she got.
 pub data Entry { began: Visit, steps_done: Size }
