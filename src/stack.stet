@@ -43,6 +43,15 @@ pub spec fn heat_left_in(piece: Piece) -> Int {
   }
 }
 
+// The heat that it takes to light a piece. These numbers are from NOTES.md too.
+spec fn heat_needed_by(fuel: Fuel) -> Int {
+  match fuel {
+    :straw => 2
+    :husks => 6
+    :log => 20
+  }
+}
+
 // Returns the heat that this piece gives in a turn, both to the pot and to each of its neighbors.
 pub fn Piece.heat(self) -> Heat {
   claim (result == 0) == (self is :unlit(_, _))
@@ -184,7 +193,7 @@ fn Stack.piece_after_turn(self, column: Column, level: Size) -> Piece? {
   claim if @piles[column][level] is :unlit(fuel, warmth) {
     given = heat_from_neighbors(self, column, level)
     result is not none
-      and (result is some(:burning(_, _))) == (given > 0 and warmth + given >= fuel.heat_to_catch)
+      and (result is some(:burning(_, _))) == (given > 0 and warmth + given >= heat_needed_by(fuel))
   }
 
   // Until then it gathers just what they give it, and it catches with all of its turns ahead of it.
