@@ -49,12 +49,22 @@ spec fn is_true_to(entry: Entry, visits: [Visit]) -> Bool {
     and entry.steps_done == visits.count(visit => visit.script == script)
 }
 
+// Where in the log an entry's errand or story first appears.
+spec fn place_in_log(entry: Entry, visits: [Visit]) -> Int {
+  visits.find_where(visit => visit.script == entry.began.script) else visits.size
+}
+
 // Returns an entry for each errand or story, in the order that she began them.
 pub fn record(tonight: Night) -> List<Entry> {
   // Nothing is made up, nothing is left out, and nothing is there twice.
   claim every entry in result { is_true_to(entry, tonight.visits) }
   claim every visit in tonight.visits {
     result.count(entry => entry.began.script == visit.script) == 1
+  }
+
+  // They're in the order that she began them.
+  claim every i in 1..result.size {
+    place_in_log(result[i - 1], tonight.visits) < place_in_log(result[i], tonight.visits)
   }
 
   var entries = List<Entry>()
@@ -64,6 +74,11 @@ pub fn record(tonight: Night) -> List<Entry> {
     }
 
     invariant every script: Script { entries.count(entry => entry.began.script == script) <= 1 }
+
+    invariant every entry in entries { place_in_log(entry, tonight.visits) < at }
+    invariant every i in 1..entries.size {
+      place_in_log(entries[i - 1], tonight.visits) < place_in_log(entries[i], tonight.visits)
+    }
 
     if entries.any(entry => entry.began.script == visit.script) { continue }
     entries.push(Entry { began: visit, steps_done: tonight.steps_done(visit.script) })
