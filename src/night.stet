@@ -132,6 +132,9 @@ spec fn heat_in_yard(night: Night) -> Int {
 }
 
 pub fn Night.act(edit self, action: Action) {
+  // The exception is a woodpile with 2^56 pieces of one fuel.
+  claim never panics except [Woodpile.add]
+
   claim if fails { identical(self, old self) }
   claim @calls == old @calls
   claim if succeeds {
