@@ -126,3 +126,37 @@ test "a fire burns as the model does, and each piece catches when it said" (
     expect first.turns_until_catch(piece.x, piece.y) == caught.get(piece.began)
   }
 }
+
+// To the model, an ember is like husks that are alight, since both give 2 heat.
+fn model_of(piece: Piece, x: Int, y: Int) -> ModelPiece {
+  began = (x, y)
+  match piece {
+    :unlit(fuel, warmth) => ModelPiece { fuel, began, x, y, warmth }
+    :burning(fuel, flame) => ModelPiece { fuel, began, x, y, flame }
+    :ember(flame) => ModelPiece { fuel: :husks, began, x, y, flame }
+  }
+}
+
+test "a piece catches when it said among embers, warm fuel and half-burned fuel too" (
+  laid: List<(Column, Piece)>,
+) {
+  var stack = Stack.empty(), model = List<ModelPiece>()
+  for (x, piece) in laid {
+    if not stack.has_room(x) { continue }
+    model.push(model_of(piece, x, stack.piles[x].size))
+    stack.push(x, piece)
+  }
+
+  unlit = model.filter(piece => piece.flame == 0)
+  var caught = Map<(Int, Int), Int>(), turn = 0
+  while model.any(piece => piece.flame > 0) {
+    (model, turn) = (model_turn(model), turn + 1)
+    for piece in model {
+      if piece.flame > 0 { _ = caught.get_or_insert(piece.began, turn) }
+    }
+  }
+
+  for piece in unlit {
+    expect stack.turns_until_catch(piece.x, piece.y) == caught.get(piece.began)
+  }
+}
