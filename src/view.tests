@@ -128,6 +128,81 @@ test "she can think about the fire from the lanes, but not touch it" {
   expect screen_after("\t" + up + "\t3").contains("You can't reach the fire from here.")
 }
 
+// Returns the character that's this far from a spot on the map.
+fn map_cell(screen: Str, spot: Spot, across: Int, below: Int) -> Char {
+  row = screen.lines()[4 + 3 * spot.y + below]
+  row.pad_end(80).char_list()[3 + 7 * spot.x + across]
+}
+
+test "wherever she walks, the map shows her, and just the lanes that she can take" {
+  var app = App.new(1)
+  app.scene = :lanes
+  walk_to(edit app.night, each(Place.all).spot())
+  goal = each(Place.all).spot()
+  while village.way(app.night.spot, goal) is some(step) {
+    app.night.act(:walk(step))
+    (spot, screen) = (app.night.spot, render(edit app, ""))
+    is_at_place = Place.all.any(place => place.spot() == spot)
+    expect screen.count("@") == 1
+    expect map_cell(screen, spot, 0, if is_at_place { -1 } else { 0 }) == '@'
+    expect (map_cell(screen, spot, 0, -2) == '│') == (spot.next(:north) is not none)
+    expect (map_cell(screen, spot, 0, 1) == '│') == (spot.next(:south) is not none)
+
+    // A place's name covers some of the lane beside it.
+    stretch = [1, 2, 3, 4]
+    goes_west = spot.x > 0 and stretch.any(across => map_cell(screen, spot, -across, 0) == '─')
+    goes_east = stretch.any(across => map_cell(screen, spot, across, 0) == '─')
+    expect goes_west == (spot.next(:west) is not none)
+    expect goes_east == (spot.next(:east) is not none)
+
+    // The chart begins in column 43, with the coming turn.
+    walk = village.distance(spot, village.home)
+    expect screen.lines()[2].find('^') == if walk > 0 { 43 + walk } else { none }
+  }
+}
+
+test "a call is on the map while it's open, and in the list until it closes" {
+  (script, across, mark) = each((Script.leaves, -3, '!'), (Script.prince, 3, '♪'))
+  var app = App {
+    night_number: 1,
+    night: Night.new([Call { script, opens: 2, closes: 5 }]),
+    scene: :lanes,
+  }
+
+  (place, _) = script.steps()[0]
+  for turn in 0..7 {
+    screen = render(edit app, "")
+    expect (map_cell(screen, place.spot(), across, -1) == mark) == (2 <= turn < 5)
+    expect screen.contains("Everyone is asleep.") == (turn >= 5)
+    app.night.act(:wait)
+  }
+}
+
+test "the list's numbers come true, and turn red just when it's too late to finish" {
+  (script, start, spare) = (each(Script.all), each(Place.home, Place.ferry), each(-1, 0))
+  var rehearsal = Night.new([Call { script, opens: 0, closes: clock.dawn }])
+  walk_to(edit rehearsal, start.spot())
+  set_out = rehearsal.turn
+  walk_to(edit rehearsal, script.steps()[0].0.spot())
+  arrived = rehearsal.turn
+  for _ in script.steps() { take_step(edit rehearsal, script) }
+
+  closes = rehearsal.turn + spare
+  var app = App { night_number: 1, night: Night.new([Call { script, opens: 0, closes }]) }
+  walk_to(edit app.night, start.spot())
+  var frame = Frame.new((80, 24))
+  draw(edit frame, app, 0)
+  timing = "{closes - set_out} left"
+  expect frame.text()
+    .contains(" {arrived - set_out} away, takes {rehearsal.turn - arrived}, {timing}")
+  is_red = frame.runs().any(
+    row => row.any(
+      run => run.text == timing and run.style.color == :numbered(paint.Ink.danger.number)
+    )
+  )
+  expect is_red == (spare < 0)
+}
+
 test "the list says where a call is, what it takes and what it gives" {
   screen = screen_after("\t")
   expect screen.contains("! Garden → Hall       +6 logs")
