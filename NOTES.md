@@ -5,6 +5,11 @@
   fire that's too hot stops the simmer just as one that's too cool does.
 - Is the night lost once the simmer stops? SPEC.md says that the pot "must simmer until dawn", but
   also counts turns. Here the night goes on, and the cakes are judged by the turns that simmered.
+- Should "a record of her visits" list every stop? Here an errand has one line, for where it began,
+  so the calf's errand is listed at the buffalo shed, and her stop at Bà Nụ's isn't.
+- Should "0 to spare" leave time to keep the simmer going? Here she gets home just as it stops. Water
+  or new fuel takes at least a turn, so she loses that turn, and a dry pot may scorch in it.
+- Should `q` ask first once she has stacked fuel? Here it only asks after the first turn is spent.
 
 ## Rules that must always hold
 1. A piece of fuel catches when its neighbors in the stack have given it enough heat, and never

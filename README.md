@@ -15,7 +15,8 @@ It needs a terminal of at least 80 by 24. Time only passes when you spend a turn
 |-|-|
 | At the fire | `←` `→` pick a pile. `1` `2` `3` lay straw, husks or a log, and `x` takes one back. `,` `.` move the top piece with the tongs. `↑` `↓` look ahead. `w` tops up the water, and `e` fetches an ember for a dead fire. |
 | In the lanes | The arrows walk, and `h` takes a step toward home. `Enter` helps or listens, and a digit picks another call at the same place. |
-| Anywhere | `Tab` switches between the fire and the lanes. `Space` waits, `?` explains and `q` quits. |
+| Anywhere, until dawn | `Tab` switches between the fire and the lanes. `Space` waits, `?` explains and `q` quits. |
+| In the morning | `n` starts the next night, `r` plays this one again and `q` quits. |
 
 For a first fire, press a key to close the help, and then `3` `2` `→` `3` `2`. The forecast goes from
 12 turns to 20.
@@ -23,7 +24,8 @@ For a first fire, press a key to close the help, and then `3` `2` `→` `3` `2`.
 ## What's proved
 The fire and the pot:
 - In each turn, a piece catches exactly when the heat from its neighbors, added to what it has
-  gathered without going cold, reaches what it needs. A dead fire never restarts by itself.
+  gathered without going cold, reaches what it needs: 2 for straw, 6 for husks and 20 for a log.
+  A dead fire never restarts by itself.
 - A burning piece or an ember has one turn less after each turn, and is gone after its last. All the
   heat that the pot gets is gone from the stack.
 - The pot simmers when it has water and 3 to 10 heat, and that uses one measure. With more heat it
@@ -48,20 +50,20 @@ What she does:
 The morning:
 - The log of visits gains an entry just when she helps or listens, with the true time and place.
 - The record has one entry for each errand or story in that log, and no other. The entry holds her
-  first visit, and the number of steps that she took.
+  first visit, and the number of steps that she took. They're in the order that she began them.
+- Six scorching turns burn the cakes. Otherwise they're cooked through from 108 simmering turns,
+  hard at the heart from 90, half cooked from 54, and raw below that.
 
-These proofs are about one action or one turn, and stop short of the keys and the screen. They say
-nothing of a call that panics. Any index or sum that the compiler can't prove safe is checked as the
-game runs.
+These proofs are about one action or one turn, and stop short of the keys and the screen. No action
+can panic, short of a woodpile of 2^56 pieces. The other proofs say nothing of a call that
+panics. Any index or sum that the compiler can't prove safe is checked as the game runs.
 
 ## What's only tested
-- That each key does its one action, and changes the night in no other way.
-- All that's drawn or printed, including each piece's "in 3", the forecast as it's shown, and the
-  record's order, wording and totals.
-- How the cakes come out. It's proved that a count of 6 scorching turns means burnt, and that
-  otherwise 108 simmering turns means cooked through. Passing the night's counts to that rule is
-  only tested, as are the grades in between.
-- The heat that each fuel needs to catch, and the fire and the woodpile that a night begins with.
+- That each key does its one action, and changes the night in no other way, and never unseen.
+- What's drawn or printed, including each piece's "in 3", the forecast as it's shown, the list of
+  calls, the record's wording and totals, and that nothing runs off the screen. Nothing checks the
+  pictures, or any color but the red of a call that's too late to finish.
+- The fire, the woodpile and the counts that a night begins with.
 - The map, with its lanes, places and distances, and the hours of the calls.
 - Which reason a refusal gives.
 - That every night can be won. A scripted player answers each call, at each time that it can open,
