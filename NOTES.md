@@ -44,3 +44,4 @@
   It's printed again if she quits in the morning.
 - Dawn ends the night wherever she is, and being away from home then costs nothing.
 - In a window that's smaller than 80 by 24, the only keys that work are those for quitting.
+- Shift-Tab, and keys held with Ctrl or Alt, don't count as "any key" on the help or at a question.
