@@ -1,15 +1,8 @@
 # Notes
 
 ## Open questions
-- Does a rolling boil cook the cakes? SPEC.md counts "only simmering turns", so here it doesn't. A
-  fire that's too hot stops the simmer just as one that's too cool does.
-- Is the night lost once the simmer stops? SPEC.md says that the pot "must simmer until dawn", but
-  also counts turns. Here the night goes on, and the cakes are judged by the turns that simmered.
-- Should "a record of her visits" list every stop? Here an errand has one line, for where it began,
-  so the calf's errand is listed at the buffalo shed, and her stop at Bà Nụ's isn't.
-- Should "0 to spare" leave time to keep the simmer going? Here she gets home just as it stops. Water
-  or new fuel takes at least a turn, so she loses that turn, and a dry pot may scorch in it.
-- Should `q` ask first once she has stacked fuel? Here it only asks after the first turn is spent.
+- Should the trip line say "burnt!" if the cakes are burnt already, and the trip itself scorches
+  nothing? Here it does, since the night's total would be six or more.
 
 ## Rules that must always hold
 1. A piece of fuel catches when its neighbors in the stack have given it enough heat, and never
@@ -21,6 +14,9 @@
 5. Stacking fuel and taking it back never loses a piece or makes one.
 6. The morning's record has what I did, where and when I did it, and nothing else.
 7. Every night can be won: the cakes can be cooked through, and no call is out of reach.
+8. If I press only `g`, the trip comes true: each call that isn't too late is done when shown, and
+   I'm home when shown, with just the spare, lost and scorching turns shown.
+9. Planning never changes the night, and `g` does only what one of the old keys could have done.
 
 ## Other rules
 - A night is 120 turns of five minutes, from 20:00 to 06:00. It isn't saved.
@@ -30,18 +26,47 @@
   needs 20, and gives 3 for 6 turns.
 - The pot simmers at 3 to 10 heat in all. A full pot has 32 measures of water. Simmering uses one a
   turn, and boiling over uses three. A dry pot scorches at 3 heat or more.
+- Boiling over doesn't cook the cakes. The night goes on when the simmer stops, for any reason.
+- With "0 to spare" she gets home just as the simmer stops, with no turn left to keep it going.
 - A piece is laid cold, even if it was warm when it was taken back. The tongs move a piece with its
   warmth or its turns left. Nothing that's alight can go back on the woodpile.
 - Stacking is free. Topping up and fetching an ember each take a turn, and take effect as it ends.
 - An ember can only be fetched when nothing is alight. It gives 2 heat for 3 turns.
 - The cakes are cooked through at 108 simmering turns, hard at the heart from 90, half cooked from
   54, and otherwise raw. Six scorching turns in the night burn them, whatever else happened.
+- Once the pot has scorched, the top rows count those turns, as in "Scorched 2/6".
 - There are eight errands and five stories. Each is open for 28 turns, at a time that depends on the
   night's number, apart from the bell, which is open from 23:55 until 00:25.
 - She can leave an errand or a story, and take it up again while it's open. An errand's gift goes
   straight to the woodpile at its last step.
-- The record lists each errand or story that she began, with the time and place of its first step.
-  It's printed again if she quits in the morning.
+- The record has one line for each errand or story that she began, with the time and place of its
+  first step. It's printed again if she quits in the morning.
 - Dawn ends the night wherever she is, and being away from home then costs nothing.
+- `q` asks first only once a turn has been spent, even if she has stacked fuel.
 - In a window that's smaller than 80 by 24, the only keys that work are those for quitting.
 - Shift-Tab, and keys held with Ctrl or Alt, don't count as "any key" on the help or at a question.
+
+Trips:
+- The trip page lists every call that's neither finished nor closed, in the order that they open.
+  Planning takes no time, and works anywhere. Each night starts with an empty trip.
+- The page opens with its first call picked. The pick stops at each end, and stays on its call as
+  others close. If that call closes, the first is picked.
+- A trip starts now, where she stands. She takes each call's remaining steps in order, by shortest
+  walks with ties as for `h`, and then walks home. If she's early, she waits at the call's place.
+- A call is too late if its last step couldn't be taken before it closes, and then can't be added.
+  One that becomes too late keeps its place and its number in the trip, but is skipped.
+- A call leaves the trip when it's finished, by any key, or closes.
+- A call in the trip shows when its last step ends, and any other shows the whole trip's turns if it
+  were added. Both add the turns that she'd wait for that call, or say "too late" instead.
+- The trip line shows while the trip has a call. The spare is the forecast less the trip's turns, or
+  "enough for the night" if the simmer lasts until dawn. If the forecast is shorter than the trip,
+  "loses" counts the trip's turns that won't simmer, and the simmer may resume meanwhile.
+- The line then adds the trip's scorching turns, "burnt!" if the night's total would be six or more,
+  and the number of calls that are too late.
+- A trip that dawn would cut short is counted only until then, on the page too, and says "out at
+  dawn". One that ends just at dawn says "home 06:00".
+- `g` spends one turn on the trip's next walk, wait or step, or else on a step toward home. At home
+  with no call left to do, it says so and spends nothing. Either way it then shows the lanes, or the
+  fire if she's home.
+- The lists beside the fire and the lanes have the trip's calls first, numbered, then those that she
+  could still finish by going straight there, then the rest. The last two are in opening order.
