@@ -2,6 +2,7 @@
 import extra/tui { Frame }
 import ./clock
 import ./hearth { Hearth, Pot }
+import ./morning
 import ./night { Night }
 import ./paint { Ink, put }
 import ./village
@@ -88,4 +89,7 @@ pub fn draw(edit frame: Frame, tonight: Night) {
   draw_forecast(edit frame, tonight)
   draw_heat_chart(edit frame, 43, 1, now)
   if not tonight.is_at_home() { draw_way_home(edit frame, tonight) }
+  if tonight.scorched > 0 {
+    put(edit frame, 65, 2, "Scorched {tonight.scorched}/{morning.turns_to_burn}", :danger)
+  }
 }

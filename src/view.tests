@@ -80,6 +80,18 @@ test "a pot that's never topped up boils dry as forecast, and six turns of that 
   expect burnt.contains("Burnt to the pot") and burnt.contains("Simmered 32 of 120 turns")
 }
 
+test "once the pot has scorched, the top rows count those turns, wherever she is" {
+  expect not screen_after(feeding_straw(10) + "1 ").contains("Scorched")
+  expect screen_after(feeding_straw(11)).lines()[2].trim() == "Scorched 1/6"
+
+  var app = App.new(1)
+  _ = render(edit app, feeding_straw(11) + "\t")
+  walk_to(edit app.night, each(Place.all).spot())
+  row = render(edit app, "").lines()[2]
+  expect row.contains(" Scorched {app.night.scorched}/6")
+  expect row.contains("^ home ") == not app.night.is_at_home()
+}
+
 test "Grandmother's advice makes the simmer longer, and taking the fuel back undoes that" {
   expect screen_after("32").contains("Simmers 16 turns")
   expect screen_after("32xx") == screen_after("")
