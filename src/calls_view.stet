@@ -3,7 +3,7 @@ import extra/tui { Frame }
 import ./night { Night }
 import ./paint { Ink, panel_left, put }
 import ./schedule { Call }
-import ./scripts { Script, Step }
+import ./scripts { Script }
 import ./village
 
 const last_row = 17
@@ -12,18 +12,8 @@ pub fn mark_of(script: Script) -> (Str, Ink) {
   if script.is_story() { ("♪", :blossom) } else { ("!", :flame) }
 }
 
-// Returns the turns that these steps take, with the walks between them.
-fn turns_for(steps: [Step]) -> Int {
-  var turns = steps.size
-  for i in 1..steps.size {
-    turns += village.distance(steps[i - 1].0.spot(), steps[i].0.spot())
-  }
-
-  turns
-}
-
 fn draw_call(edit frame: Frame, row: Int, tonight: Night, call: Call) {
-  steps = call.script.steps()[tonight.steps_done(call.script)..]
+  steps = tonight.steps_left(call.script)
   place = steps[0].0
   is_open = call.opens <= tonight.turn
   (mark, mark_ink) = mark_of(call.script)
@@ -50,7 +40,7 @@ fn draw_call(edit frame: Frame, row: Int, tonight: Night, call: Call) {
   )
 
   walk = village.distance(tonight.spot, place.spot())
-  work = turns_for(steps)
+  work = scripts.turns_for(steps)
   left = call.closes - tonight.turn
   put(edit frame, panel_left + 2, row + 1, "{walk} away, takes {work}, ", :faint)
   timing = if is_open { "{left} left" } else { "in {call.opens - tonight.turn}" }

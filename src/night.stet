@@ -65,6 +65,8 @@ pub fn Night.steps_done(self, script: Script) -> Size {
   @visits.count(visit => visit.script == script)
 }
 
+pub fn Night.steps_left(self, script: Script) -> [Step] { script.steps()[@steps_done(script)..] }
+
 // Returns none once the errand or the story is finished.
 pub fn Night.next_step(self, script: Script) -> Step? { script.steps().get(@steps_done(script)) }
 

@@ -25,6 +25,16 @@ pub fn Script.is_story(self) -> Bool { @kind is :story }
 
 pub type Step = (Place, Str)
 
+// Returns the turns that these steps take, with the walks between them.
+pub fn turns_for(steps: [Step]) -> Int {
+  var turns = steps.size
+  for i in 1..steps.size {
+    turns += village.distance(steps[i - 1].0.spot(), steps[i].0.spot())
+  }
+
+  turns
+}
+
 const leaves_steps: [Step] = [
   (:well, "Little Bống was told to wash forty leaves, and has washed four. You haul up a bucket."),
   (:well, "You scrub and she counts. She skips thirteen every time, so you wash an extra one."),
