@@ -2,9 +2,10 @@
 import extra/tui { Key }
 import ./hearth
 import ./night { Action, Chore, Night }
-import ./schedule
+import ./schedule { Call }
 import ./scripts { Script }
 import ./stack { Column }
+import ./trip { Trip }
 import ./village
 
 pub type Scene = yard | lanes
@@ -18,7 +19,10 @@ pub type Message = news(Text) | warning(Text)
 pub data App {
   night_number: u32,
   night: Night,
+  trip: Trip = Trip.new(),
   scene: Scene = :yard,
+  is_planning: Bool = false,  // The trip page covers the scene.
+  picked: Call? = none,       // The call that she has moved to on that page.
   pause: Pause? = none,
   cursor: Column = 2,
   turns_ahead: hearth.Water = 0,  // How far into the fire's future the player is looking.
@@ -66,8 +70,38 @@ fn App.press_at_night(edit self, key: Key) {
     :char(' ') => _ = @attempt(:wait)
     :char('?') => @pause = :help
     :char('q') => @ask_to_quit()
+    :char('p') => (@is_planning, @picked) = (not @is_planning, none)
+    _ if @is_planning => @press_on_trip_page(key)
     :tab => @scene = if @scene is :yard { :lanes } else { :yard }
     else => if @scene is :yard { @press_in_yard(key) } else { @press_in_lanes(key) }
+  }
+}
+
+fn App.press_on_trip_page(edit self, key: Key) {
+  match key {
+    :up => @pick(@picked_row() - 1)
+    :down => @pick(@picked_row() + 1)
+    :enter => if @night.calls_ahead().get(@picked_row()) is some(call) { @toggle(call) }
+    :tab => @is_planning = false
+    else => {}
+  }
+}
+
+// The pick follows its call as others close. It's on the first row until she moves it, or if its
+// own call closes.
+pub fn App.picked_row(self) -> Size {
+  @night.calls_ahead().find_where(call => call == @picked) else 0
+}
+
+fn App.pick(edit self, row: Int) {
+  if @night.calls_ahead().get(row) is some(call) { @picked = call }
+}
+
+fn App.toggle(edit self, call: Call) {
+  if @trip.toggle(@night, call) {
+    @clear_warning()
+  } else {
+    @message = :warning("That call would close before you could finish it.")
   }
 }
 
@@ -142,6 +176,7 @@ fn App.attempt(edit self, action: Action) -> Bool {
     return false
   }
 
+  @trip.keep_up_with(@night)
   @narrate(action)
   true
 }
@@ -153,10 +188,13 @@ fn App.narrate(edit self, action: Action) {
     :join(script) => @message = :news(line_just_played(@night, script))
     :tend(:top_up) => @message = :news("You ladle in hot water until it covers the cakes.")
     :tend(:fetch_ember(_)) => @message = :news("You bring an ember from the kitchen stove.")
-
-    // Advice stays on the screen while she stacks.
-    :tend(_) => if @message is :warning(_) { @message = :news("") }
+    :tend(_) => @clear_warning()
   }
+}
+
+// Advice stays on the screen while she stacks or plans.
+fn App.clear_warning(edit self) {
+  if @message is :warning(_) { @message = :news("") }
 }
 
 fn line_just_played(tonight: Night, script: Script) -> Text {

@@ -21,6 +21,7 @@ const keys: [Key] = [
   :char('w'),
   :char('e'),
   :char('h'),
+  :char('p'),
   :char('?'),
   :char('n'),
   :char('r'),
@@ -61,6 +62,7 @@ fn action_in_the_lanes(key: Key, tonight: Night) -> Action? {
 fn action_of(key: Key, app: App) -> Action? {
   if app.pause is not none { return none }
   if key == :char(' ') { return :wait }
+  if app.is_planning { return none }
   match app.scene {
     :yard => action_at_the_fire(key, app.cursor)
     :lanes => action_in_the_lanes(key, app.night)

@@ -3,13 +3,23 @@ import extra/tui { Frame }
 import ./night { Night }
 import ./paint { Ink, panel_left, put }
 import ./schedule { Call }
-import ./scripts { Script }
+import ./scripts { Script, Step }
 import ./village
 
 const last_row = 17
 
 pub fn mark_of(script: Script) -> (Str, Ink) {
   if script.is_story() { ("♪", :blossom) } else { ("!", :flame) }
+}
+
+pub fn places_of(steps: [Step]) -> Text {
+  place = steps[0].0
+  (onward, _) = steps.first_where(step => step.0 != place) else return place.title
+  "{place.title} → {onward.title}"
+}
+
+pub fn reward_of(script: Script) -> Text {
+  if script.kind is :errand(fuel, count) { "+{fuel.amount(count)}" } else { "a story" }
 }
 
 fn draw_call(edit frame: Frame, row: Int, tonight: Night, call: Call) {
@@ -20,22 +30,12 @@ fn draw_call(edit frame: Frame, row: Int, tonight: Night, call: Call) {
   ink = if is_open { Ink.plain } else { Ink.faint }
 
   put(edit frame, panel_left, row, "{mark} ", if is_open { mark_ink } else { :faint })
-  paint.add(edit frame, place.title, ink)
-  if steps.first_where(step => step.0 != place) is some((onward, _)) {
-    paint.add(edit frame, " → {onward.title}", ink)
-  }
-
-  reward = if call.script.kind is :errand(fuel, count) {
-    "+{fuel.amount(count)}"
-  } else {
-    "a story"
-  }
-
+  paint.add(edit frame, places_of(steps), ink)
   put(
     edit frame,
     panel_left + 21,
     row,
-    reward.pad_start(8),
+    reward_of(call.script).pad_start(8),
     if is_open { mark_ink } else { :faint },
   )
 

@@ -57,8 +57,8 @@ pub fn put_paragraph(
 }
 
 // Writes a row of keys, each followed by what it does.
-pub fn put_keys(edit frame: Frame, row: Int, keys: [(Str, Str)]) {
-  put(edit frame, 0, row, " ")
+pub fn put_keys(edit frame: Frame, row: Int, keys: [(Str, Str)], left: Int = 0) {
+  put(edit frame, left, row, " ")
   for (key, meaning) in keys {
     add(edit frame, key, :heading)
     add(edit frame, " {meaning}  ", :faint)

@@ -44,3 +44,34 @@ pub fn timetable(tonight: Night, calls: [Call]) -> Timetable {
   back = at.turn + village.distance(at.spot, village.home)
   Timetable { legs, home: Turn.of(back), turns: min(back, clock.dawn) - tonight.turn }
 }
+
+// The calls that she means to answer, in order.
+pub type Trip { pub readonly calls: List<Call> = [] }
+
+pub fn Trip.new() -> Trip { Trip {} }
+
+// Returns the number that a call is shown with, or none if it isn't in the trip.
+pub fn Trip.number_of(self, call: Call) -> Int? { @calls.find(call).map(index => index + 1) }
+
+// Returns the timetable if this call were added.
+pub fn Trip.timetable_with(self, tonight: Night, call: Call) -> Timetable {
+  timetable(tonight, @calls + [call])
+}
+
+// Removes a call, or adds it to the end. Returns false if it's too late to be added.
+pub fn Trip.toggle(edit self, tonight: Night, call: Call) -> Bool {
+  if @calls.find(call) is some(index) {
+    _ = @calls.remove(index)
+    return true
+  }
+
+  if @timetable_with(tonight, call).legs[@calls.size] is none { return false }
+  @calls.push(call)
+  true
+}
+
+// Drops the calls that are finished or closed. One that's only too late may yet be rescued.
+pub fn Trip.keep_up_with(edit self, tonight: Night) {
+  ahead = tonight.calls_ahead()
+  @calls.retain(call => ahead.has(call))
+}

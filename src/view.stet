@@ -8,6 +8,7 @@ import ./lanes_view
 import ./morning_view
 import ./paint { put, put_keys }
 import ./status_view
+import ./trip_view
 import ./yard_view
 
 // Flames flicker at this pace. The night itself only moves when the player spends a turn.
@@ -23,6 +24,14 @@ const stacking_keys = [
   (", .", "tongs"),
   ("↑↓", "look ahead"),
 ]
+
+const planning_keys = [("↑↓", "pick a call"), ("Enter", "add it to the trip, or remove it")]
+
+const trip_page_keys = [("p Tab", "back"), ("Space", "wait"), ("?", "help"), ("q", "quit")]
+
+// These go in the corner, at the end of whichever row has room.
+const trip_keys = [("p", "plan")]
+const trip_keys_left = 61
 
 const lanes_keys = [
   ("←↑↓→", "walk"),
@@ -91,16 +100,23 @@ fn draw(edit frame: Frame, app: App, beat: Size) {
     if app.pause is some(:asking_to_quit) { quit_question } else { app.message },
   )
   match app.scene {
+    _ if app.is_planning => {
+      trip_view.draw_page(edit frame, app)
+      put_keys(edit frame, 22, planning_keys)
+      put_keys(edit frame, 23, trip_page_keys)
+    }
     :yard => {
       yard_view.draw(edit frame, app, beat)
       calls_view.draw(edit frame, 11, app.night)
       put_keys(edit frame, 22, stacking_keys)
       put_keys(edit frame, 23, yard_keys)
+      put_keys(edit frame, 23, trip_keys, left: trip_keys_left)
     }
     :lanes => {
       lanes_view.draw(edit frame, app.night)
       calls_view.draw(edit frame, 3, app.night)
       draw_choices(edit frame, app)
+      put_keys(edit frame, 22, trip_keys, left: trip_keys_left)
       put_keys(edit frame, 23, lanes_keys)
     }
   }

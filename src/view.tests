@@ -378,6 +378,7 @@ const all_keys: [Str] = [
   "w",
   "e",
   "h",
+  "p",
   "?",
 ]
 
@@ -398,6 +399,7 @@ test "in any window, a key that changes the game changes the screen" (number: u3
     if app.has_quit { return }
     if is_unseen {
       expect (key, size, app.night, app.pause) == (key, size, before.night, before.pause)
+      expect (key, size, app.trip) == (key, size, before.trip)
     }
   }
 }

@@ -1,0 +1,66 @@
+// Draws the page where she plans a trip.
+import extra/tui { Frame }
+import ./app { App }
+import ./calls_view
+import ./clock
+import ./paint { Ink, put }
+import ./schedule { Call }
+import ./trip { Leg, Timetable }
+
+const heading_row = 3
+
+// A call's title and its places share the space up to the reward, one from each side. No call has
+// both a long title and long places.
+const title_left = 4
+const reward_left = 45
+const closing_left = 54
+const timing_left = 60
+
+// Adds any wait to what's shown for a call that isn't too late.
+fn with_waits(timing: Str, leg: Leg) -> Text {
+  if leg.waits > 0 { "{timing}, waits {leg.waits}" } else { timing }
+}
+
+// Returns none if the call is too late.
+fn timing_of(app: App, plan: Timetable, call: Call) -> Text? {
+  if app.trip.calls.find(call) is some(index) {
+    leg = try plan.legs[index]
+    return with_waits("done {clock.time_of(leg.end.turn)}", leg)
+  }
+
+  longer = app.trip.timetable_with(app.night, call)
+  with_waits("trip {longer.turns}", try longer.legs[app.trip.calls.size])
+}
+
+fn draw_call(edit frame: Frame, row: Int, app: App, plan: Timetable, call: Call) {
+  number = app.trip.number_of(call)
+  ink = if call.opens <= app.night.turn { Ink.plain } else { Ink.faint }
+  places = calls_view.places_of(app.night.steps_left(call.script))
+  reward = calls_view.reward_of(call.script)
+
+  if number is some(shown) { put(edit frame, 1, row, "{shown}".pad_start(2), :heading) }
+  put(edit frame, title_left, row, call.script.title, ink)
+  put(edit frame, reward_left - 1 - tui.display_width(places), row, places, :earth)
+  put(edit frame, reward_left, row, reward.pad_start(8), calls_view.mark_of(call.script).1)
+  put(edit frame, closing_left, row, clock.time_of(call.closes), :faint)
+  if timing_of(app, plan, call) is some(timing) {
+    put(edit frame, timing_left, row, timing, if number is none { :plain } else { :good })
+  } else {
+    put(edit frame, timing_left, row, "too late", :danger)
+  }
+}
+
+pub fn draw_page(edit frame: Frame, app: App) {
+  put(edit frame, title_left, heading_row, "Plan a trip", :heading)
+  calls = app.night.calls_ahead()
+  if calls.is_empty() {
+    return put(edit frame, title_left, heading_row + 1, "Everyone is asleep.", :faint)
+  }
+
+  put(edit frame, closing_left, heading_row, "until", :faint)
+  put(edit frame, 0, heading_row + 1 + app.picked_row(), ">", :flame)
+  plan = trip.timetable(app.night, app.trip.calls)
+  for index, call in calls {
+    draw_call(edit frame, heading_row + 1 + index, app, plan, call)
+  }
+}

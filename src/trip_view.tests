@@ -1,0 +1,137 @@
+// Trips as the player sees them. Most of these are the ticket's cases, which are all on night 4.
+import extra/term_ui as ui
+import ./scripts { Script }
+import ./view
+
+const up = "\x1b[A"
+const down = "\x1b[B"
+
+// Types these keys, and returns the screen.
+fn App.typed(edit self, keys: Str) -> Text {
+  var session = ui.Session.new((80, 24))
+  session.send_keys(keys, uses_alt: false)
+  session.render((edit provider) => with ui.View = edit provider { view.show(edit self) }).text()
+}
+
+// Moves to a call on the trip page, and presses Enter.
+fn App.enter_on(edit self, script: Script) -> Text {
+  row = @night.calls_ahead().find_where(call => call.script == script) else panic("it isn't listed")
+  @typed(up.repeat(Script.all.size) + down.repeat(row) + "\r")
+}
+
+// Returns a call's row on the trip page, with single spaces.
+fn row_of(screen: Str, script: Script) -> Text {
+  rows = screen.lines()
+  row = rows[..18].first_where(line => line.contains(script.title)) else panic("it isn't shown")
+  row.words().list().join(" ")
+}
+
+// Returns what a call's row says after its closing time.
+fn timing_in(screen: Str, script: Script) -> Text {
+  row = row_of(screen, script)
+  row[(row.find(':') else panic("no closing time")) + 4..]
+}
+
+test "the page lists every call as they open, with its places, reward, closing time and trip" {
+  var app = App.new(4)
+  screen = app.typed("p")
+  expect screen.lines()[4..17].map(row => row.words().list().join(" ")) == [
+    "> Take a couplet to Bà Nụ Scholar → Bà Nụ +8 husks 22:20 trip 17",
+    "Hear of the Kitchen Gods Hall a story 22:20 trip 19",
+    "Bring in the last ferry Ferry +6 logs 22:40 trip 17",
+    "Wash leaves with Bống Well +6 straw 23:50 trip 23, waits 16",
+    "Hear of the Buddha's robe Pagoda a story 00:10 trip 30, waits 19",
+    "Find Anh Tuấn's calf Buffalo → Bà Nụ +9 straw 01:10 trip 48, waits 31",
+    "Hear how the cakes began Bà Nụ a story 01:50 trip 50, waits 39",
+    "Ring the midnight bell Pagoda +3 logs 00:25 trip 53, waits 44",
+    "Raise Chú Tư's New Year pole Joiner +5 logs 02:40 trip 60, waits 48",
+    "Hear of the man in the moon Garden a story 03:40 trip 76, waits 57",
+    "Carry blossom to the hall Garden → Hall +6 logs 03:50 trip 80, waits 59",
+    "Grind flour with Cô Hạnh Mill +8 husks 05:00 trip 87, waits 76",
+    "Hear of the melon island Ferry a story 05:30 trip 98, waits 79",
+  ]
+}
+
+test "Enter adds a call or removes it, and takes no time" {
+  var app = App.new(4)
+  empty = app.typed("p")
+  screen = app.enter_on(:couplet)
+  expect row_of(screen, :couplet).starts_with("> 1 Take a couplet")
+  expect timing_in(screen, :couplet) == "done 21:10" and timing_in(screen, :leaves) == "trip 24"
+  expect app.night == App.new(4).night
+  expect app.enter_on(:couplet) == empty
+}
+
+test "a call in the trip shows its wait, and the longest fits" {
+  var app = App.new(4)
+  _ = app.typed("p")
+  expect timing_in(app.enter_on(:melon), :melon) == "done 03:35, waits 79"
+}
+
+test "a call that's too late can't be added" {
+  var app = App.new(4)
+  _ = app.typed("p")
+  expect timing_in(app.enter_on(:stove), :stove) == "done 21:00"
+  screen = app.enter_on(:boat)
+  expect timing_in(screen, :boat) == "done 21:35" and timing_in(screen, :couplet) == "too late"
+  expect app.enter_on(:couplet).contains("That call would close before you could finish it.")
+  expect app.trip.calls.map(call => call.script) == [:stove, :boat]
+  expect not app.enter_on(:boat).contains("would close")
+}
+
+// The ferry and then the Kitchen Gods, with the page still open.
+fn ferry_then_hall() -> App {
+  var app = App.new(4)
+  _ = app.typed("p")
+  for script in [Script.boat, :stove] { _ = app.enter_on(script) }
+  app
+}
+
+test "a call that becomes too late stays in the trip, and can be rescued" {
+  var app = ferry_then_hall()
+  expect timing_in(app.typed(" ".repeat(9)), :stove) == "done 22:20"
+  late = app.typed(" ")
+  expect row_of(late, :stove) == "> 2 Hear of the Kitchen Gods Hall a story 22:20 too late"
+  rescued = app.enter_on(:boat)
+  expect row_of(rescued, :stove) == "1 Hear of the Kitchen Gods Hall a story 22:20 done 21:50"
+}
+
+test "a call leaves the trip and the page when it closes" {
+  var app = ferry_then_hall()
+  expect app.typed(" ".repeat(27)).contains("Kitchen Gods") and app.trip.calls.size == 2
+  expect not app.typed(" ").contains("Kitchen Gods")
+  expect app.trip.calls.map(call => call.script) == [:boat]
+}
+
+test "a call that's finished by hand leaves the trip, and planning works in the lanes" {
+  var app = App.new(1)
+  _ = app.typed("\t" + up + "\x1b[D  \rp")
+  expect timing_in(app.enter_on(:leaves), :leaves) == "done 20:35"
+  _ = app.typed("p\r")
+  expect app.trip.calls.size == 1
+  expect not app.typed("\rp").contains("Wash leaves") and app.trip.calls.is_empty()
+}
+
+test "p or Tab goes back to where she was, and the help comes back to the page" {
+  var app = App.new(4)
+  before = app.typed(each("", "\t"))
+  page = app.typed("p")
+  expect app.typed("? ") == page
+  expect app.typed(down + each("p", "\t")) == before
+  expect app.typed("p") == page
+}
+
+test "the pick stops at each end, and stays on its call as others close" {
+  var app = App.new(4)
+  expect row_of(app.typed("p" + up), :couplet).starts_with(">")
+  expect row_of(app.typed(down.repeat(20)), :melon).starts_with(">")
+  expect row_of(app.typed(up.repeat(9) + " ".repeat(28)), :leaves).starts_with(">")
+  expect row_of(app.typed(" ".repeat(18)), :demons).starts_with(">")
+}
+
+test "once every call has closed the page is empty, and there's none in the morning" {
+  var app = App.new(4)
+  expect app.typed(" ".repeat(114) + "p" + down + up + "\r").contains("Everyone is asleep.")
+  morning = app.typed(" ".repeat(6))
+  expect morning.contains("Dawn, after night 4") and app.typed("p") == morning
+}
