@@ -72,3 +72,15 @@ pub fn Hearth.forecast(self) -> Forecast {
 
   Forecast { turns, ending: future.pot() }
 }
+
+// Returns how many of the coming turns the pot spends like this, if nobody touches the hearth.
+// Unlike the forecast, this goes on past a gap.
+pub fn Hearth.turns_spent(self, pot: Pot, turns: Size) -> Size {
+  var future = self, count = 0
+  for _ in 0..turns {
+    if future.pot() == pot { count += 1 }
+    future = future.after_turn()
+  }
+
+  count
+}

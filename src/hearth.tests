@@ -37,3 +37,9 @@ test "the forecast stops at the first gap, even if the simmer comes back" {
 test "logs with husks on top carry the fire across the hearth" {
   expect hearth_of("LH lh lh lh lh lh lh").forecast().turns == 30
 }
+
+test "the turns that simmer or scorch are counted past a gap" {
+  expect hearth_of("SS L").turns_spent(:simmering, 10) == 4
+  expect hearth_of("L", 2).turns_spent(:scorching, each(6, 10)) == 4
+  expect hearth_of("L", 2).turns_spent(:scorching, 3) == 1
+}

@@ -61,6 +61,8 @@ pub fn Night.is_over(self) -> Bool { @turn == clock.dawn }
 
 pub fn Night.is_at_home(self) -> Bool { @spot == village.home }
 
+pub fn Night.simmers_until_dawn(self) -> Bool { @turn + @hearth.forecast().turns >= clock.dawn }
+
 pub fn Night.steps_done(self, script: Script) -> Size {
   @visits.count(visit => visit.script == script)
 }

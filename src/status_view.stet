@@ -39,10 +39,6 @@ fn draw_heat_chart(edit frame: Frame, left: Int, row: Int, now: Hearth) {
   }
 }
 
-fn lasts_the_night(tonight: Night) -> Bool {
-  tonight.turn + tonight.hearth.forecast().turns >= clock.dawn
-}
-
 fn draw_forecast(edit frame: Frame, tonight: Night) {
   forecast = tonight.hearth.forecast()
   if tonight.hearth.stack.is_out() {
@@ -51,7 +47,7 @@ fn draw_forecast(edit frame: Frame, tonight: Night) {
     put(edit frame, 1, 1, "No simmer! The pot {trouble(forecast.ending)}.", :danger)
   } else {
     put(edit frame, 1, 1, "Simmers {clock.turns(forecast.turns)}", :good)
-    afterward: Text = if lasts_the_night(tonight) {
+    afterward: Text = if tonight.simmers_until_dawn() {
       "enough for the night"
     } else {
       "then it {trouble(forecast.ending)}"
@@ -67,7 +63,7 @@ fn draw_way_home(edit frame: Frame, tonight: Night) {
   spare = tonight.hearth.forecast().turns - walk
   put(edit frame, 43 + walk, 2, "^ home", :faint)
   put(edit frame, 1, 2, "Home is {clock.turns(walk)} away", :faint)
-  if lasts_the_night(tonight) { return }
+  if tonight.simmers_until_dawn() { return }
 
   if spare > turns_to_rebuild {
     paint.add(edit frame, ": {spare} to spare")

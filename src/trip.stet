@@ -1,6 +1,7 @@
 // A trip that she plans: the calls that she means to answer, and when each would be done. Nothing
 // here changes the night.
 import ./clock { Turn }
+import ./morning
 import ./night { Night }
 import ./schedule { Call }
 import ./scripts
@@ -43,6 +44,25 @@ pub fn timetable(tonight: Night, calls: [Call]) -> Timetable {
 
   back = at.turn + village.distance(at.spot, village.home)
   Timetable { legs, home: Turn.of(back), turns: min(back, clock.dawn) - tonight.turn }
+}
+
+pub type Simmer = lasts_the_night | spare(Size) | loses(Size)
+
+// What the pot does while she's away.
+pub data Outlook { simmer: Simmer, scorches: Size, is_burnt: Bool }
+
+pub fn outlook(tonight: Night, turns: Size) -> Outlook {
+  forecast = tonight.hearth.forecast().turns
+  simmer: Simmer = if tonight.simmers_until_dawn() {
+    :lasts_the_night
+  } else if forecast >= turns {
+    :spare(forecast - turns)
+  } else {
+    :loses(turns - tonight.hearth.turns_spent(:simmering, turns))
+  }
+
+  scorches = tonight.hearth.turns_spent(:scorching, turns)
+  Outlook { simmer, scorches, is_burnt: tonight.scorched + scorches >= morning.turns_to_burn }
 }
 
 // The calls that she means to answer, in order.

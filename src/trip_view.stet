@@ -1,4 +1,4 @@
-// Draws the page where she plans a trip.
+// Draws the page where she plans a trip, and the line that sums it up.
 import extra/tui { Frame }
 import ./app { App }
 import ./calls_view
@@ -8,6 +8,9 @@ import ./schedule { Call }
 import ./trip { Leg, Timetable }
 
 const heading_row = 3
+
+// The trip line is set into the rule above the message.
+const line_row = 18
 
 // A call's title and its places share the space up to the reward, one from each side. No call has
 // both a long title and long places.
@@ -63,4 +66,27 @@ pub fn draw_page(edit frame: Frame, app: App) {
   for index, call in calls {
     draw_call(edit frame, heading_row + 1 + index, app, plan, call)
   }
+}
+
+pub fn draw_line(edit frame: Frame, app: App) {
+  if app.trip.calls.is_empty() { return }
+  plan = trip.timetable(app.night, app.trip.calls)
+  ending: Text = if plan.home is some(turn) { "home {clock.time_of(turn)}" } else { "out at dawn" }
+  put(edit frame, 1, line_row, " Trip {clock.turns(plan.turns)}, {ending}: ")
+
+  outlook = trip.outlook(app.night, plan.turns)
+  match outlook.simmer {
+    :lasts_the_night => paint.add(edit frame, "enough for the night", :good)
+    :spare(turns) => paint.add(edit frame, "{turns} to spare", :good)
+    :loses(turns) => paint.add(edit frame, "loses {turns}", :danger)
+  }
+
+  if outlook.scorches > 0 {
+    paint.add(edit frame, ", scorches {outlook.scorches}", :danger)
+  }
+
+  if outlook.is_burnt { paint.add(edit frame, ", burnt!", :danger) }
+  skipped = plan.legs.count(leg => leg is none)
+  if skipped > 0 { paint.add(edit frame, ", {skipped} too late", :danger) }
+  paint.add(edit frame, " ")
 }

@@ -5,6 +5,8 @@ import ./view
 
 const up = "\x1b[A"
 const down = "\x1b[B"
+const right = "\x1b[C"
+const left = "\x1b[D"
 
 // Types these keys, and returns the screen.
 fn App.typed(edit self, keys: Str) -> Text {
@@ -18,6 +20,17 @@ fn App.enter_on(edit self, script: Script) -> Text {
   row = @night.calls_ahead().find_where(call => call.script == script) else panic("it isn't listed")
   @typed(up.repeat(Script.all.size) + down.repeat(row) + "\r")
 }
+
+// Night 4 after these keys, with these calls added on the trip page, which is left open.
+fn planned(keys: Str, scripts: [Script]) -> App {
+  var app = App.new(4)
+  _ = app.typed(keys + "p")
+  for script in scripts { _ = app.enter_on(script) }
+  app
+}
+
+// Returns the trip line, which is empty if there's none.
+fn line_in(screen: Str) -> Text { screen.lines()[18].replace("─", "").trim() }
 
 // Returns a call's row on the trip page, with single spaces.
 fn row_of(screen: Str, script: Script) -> Text {
@@ -79,16 +92,8 @@ test "a call that's too late can't be added" {
   expect not app.enter_on(:boat).contains("would close")
 }
 
-// The ferry and then the Kitchen Gods, with the page still open.
-fn ferry_then_hall() -> App {
-  var app = App.new(4)
-  _ = app.typed("p")
-  for script in [Script.boat, :stove] { _ = app.enter_on(script) }
-  app
-}
-
 test "a call that becomes too late stays in the trip, and can be rescued" {
-  var app = ferry_then_hall()
+  var app = planned("", [:boat, :stove])
   expect timing_in(app.typed(" ".repeat(9)), :stove) == "done 22:20"
   late = app.typed(" ")
   expect row_of(late, :stove) == "> 2 Hear of the Kitchen Gods Hall a story 22:20 too late"
@@ -97,7 +102,7 @@ test "a call that becomes too late stays in the trip, and can be rescued" {
 }
 
 test "a call leaves the trip and the page when it closes" {
-  var app = ferry_then_hall()
+  var app = planned("", [:boat, :stove])
   expect app.typed(" ".repeat(27)).contains("Kitchen Gods") and app.trip.calls.size == 2
   expect not app.typed(" ").contains("Kitchen Gods")
   expect app.trip.calls.map(call => call.script) == [:boat]
@@ -105,7 +110,7 @@ test "a call leaves the trip and the page when it closes" {
 
 test "a call that's finished by hand leaves the trip, and planning works in the lanes" {
   var app = App.new(1)
-  _ = app.typed("\t" + up + "\x1b[D  \rp")
+  _ = app.typed("\t" + up + left + "  \rp")
   expect timing_in(app.enter_on(:leaves), :leaves) == "done 20:35"
   _ = app.typed("p\r")
   expect app.trip.calls.size == 1
@@ -134,4 +139,85 @@ test "once every call has closed the page is empty, and there's none in the morn
   expect app.typed(" ".repeat(114) + "p" + down + up + "\r").contains("Everyone is asleep.")
   morning = app.typed(" ".repeat(6))
   expect morning.contains("Dawn, after night 4") and app.typed("p") == morning
+}
+
+const first_fire = "32" + right + "32"
+
+test "the trip line is on all three screens, and follows each piece that's laid" {
+  var app = planned("", [:couplet])
+  for keys in ["", "p", "\t", "\t"] {
+    expect line_in(app.typed(keys)) == "Trip 17 turns, home 21:25: loses 5"
+  }
+
+  expect line_in(app.typed("32")) == "Trip 17 turns, home 21:25: loses 1"
+  screen = app.typed(right + "32")
+  expect line_in(screen) == "Trip 17 turns, home 21:25: 3 to spare"
+  expect screen.starts_with(" 20:00")
+  expect line_in(app.typed("p\r")) == ""
+}
+
+test "a trip that's as long as the forecast has 0 to spare, and a longer one loses" {
+  var app = planned(first_fire, [:couplet])
+  expect line_in(app.typed("   ")) == "Trip 17 turns, home 21:40: 0 to spare"
+  expect line_in(app.typed(" ")) == "Trip 17 turns, home 21:45: loses 1"
+}
+
+test "the trip line adds up two calls, and counts those that are skipped" {
+  var app = planned("", [:stove, :boat])
+  expect line_in(app.typed("")) == "Trip 26 turns, home 22:10: loses 14"
+
+  app = planned("", [:boat, :stove])
+  expect line_in(app.typed(" ".repeat(10))) == "Trip 17 turns, home 22:15: loses 15, 1 too late"
+  expect line_in(app.enter_on(:boat)) == "Trip 19 turns, home 22:25: loses 17"
+  expect line_in(app.typed(" ".repeat(7))) == "Trip 0 turns, home 21:25: 0 to spare, 1 too late"
+}
+
+test "a trip only loses the turns that don't simmer" {
+  var app = planned(first_fire + "1", [:couplet])
+  screen = app.typed("")
+  expect screen.contains("Simmers 10 turns, then it boils over")
+  expect line_in(screen) == "Trip 17 turns, home 21:25: loses 2"
+}
+
+const drying_fire = first_fire + right + "32" + right + "321" + right + "322"
+
+test "the trip line warns of scorching, and of burning the cakes" {
+  var app = planned(drying_fire, [:demons])
+  expect line_in(app.typed("")) == "Trip 30 turns, home 22:30: loses 10, scorches 6, burnt!"
+  for script in [Script.demons, :stove, :boat] { _ = app.enter_on(script) }
+  expect line_in(app.typed("")) == "Trip 26 turns, home 22:10: loses 6, scorches 2"
+}
+
+test "burnt! goes by the whole night's scorching, and comes before the calls that are too late" {
+  var app = planned(drying_fire, [:boat, :leaves])
+  expect line_in(app.typed(" ".repeat(26)))
+    == "Trip 7 turns, home 22:45: loses 7, scorches 4, burnt!, 1 too late"
+  expect app.night.scorched == 2
+  expect line_in(app.typed(" ".repeat(10))) == "Trip 7 turns, home 23:35: loses 7, burnt!"
+  expect app.night.scorched == 2 + 4
+}
+
+test "a trip that dawn would cut short is only counted until then" {
+  var app = planned(" ".repeat(102), [])
+  expect timing_in(app.typed(""), :melon) == "trip 18"
+  screen = app.enter_on(:melon)
+  expect timing_in(screen, :melon) == "done 05:30"
+  expect line_in(screen) == "Trip 18 turns, out at dawn: loses 18"
+
+  app = planned(" ".repeat(101), [:melon])
+  expect line_in(app.typed("")) == "Trip 19 turns, home 06:00: loses 19"
+}
+
+// She lets the first fire die. Three turns later, an ember has lit one that simmers for 20 turns.
+const second_fire =
+  left + left + "32" + (right + "32").repeat(6) + left.repeat(6) + "1w" + right + "e "
+
+test "a simmer that lasts until dawn is enough for the night" {
+  (start, line) = each(
+    (99, "Trip 19 turns, home 05:50: 1 to spare"),
+    (100, "Trip 19 turns, home 05:55: enough for the night"),
+    (102, "Trip 18 turns, out at dawn: enough for the night"),
+  )
+  var app = planned(" ".repeat(start - 3) + second_fire, [:melon])
+  expect line_in(app.typed("")) == line
 }

@@ -99,6 +99,7 @@ fn draw(edit frame: Frame, app: App, beat: Size) {
     edit frame,
     if app.pause is some(:asking_to_quit) { quit_question } else { app.message },
   )
+  trip_view.draw_line(edit frame, app)
   match app.scene {
     _ if app.is_planning => {
       trip_view.draw_page(edit frame, app)
