@@ -70,11 +70,23 @@ fn App.press_at_night(edit self, key: Key) {
     :char(' ') => _ = @attempt(:wait)
     :char('?') => @pause = :help
     :char('q') => @ask_to_quit()
+    :char('g') => @go()
     :char('p') => (@is_planning, @picked) = (not @is_planning, none)
     _ if @is_planning => @press_on_trip_page(key)
     :tab => @scene = if @scene is :yard { :lanes } else { :yard }
     else => if @scene is :yard { @press_in_yard(key) } else { @press_in_lanes(key) }
   }
+}
+
+fn App.go(edit self) {
+  if trip.next_action(@night, @trip.calls) is some(action) {
+    _ = @attempt(action)
+  } else {
+    @message = :news("You're home, with no call left to do.")
+  }
+
+  @is_planning = false
+  @scene = if @night.is_at_home() { :yard } else { :lanes }
 }
 
 fn App.press_on_trip_page(edit self, key: Key) {

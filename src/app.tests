@@ -22,6 +22,7 @@ const keys: [Key] = [
   :char('e'),
   :char('h'),
   :char('p'),
+  :char('g'),
   :char('?'),
   :char('n'),
   :char('r'),
@@ -62,6 +63,7 @@ fn action_in_the_lanes(key: Key, tonight: Night) -> Action? {
 fn action_of(key: Key, app: App) -> Action? {
   if app.pause is not none { return none }
   if key == :char(' ') { return :wait }
+  if key == :char('g') { return trip.next_action(app.night, app.trip.calls) }
   if app.is_planning { return none }
   match app.scene {
     :yard => action_at_the_fire(key, app.cursor)
@@ -81,6 +83,32 @@ test "all night, a key does its one action or nothing at all" (number: u32, seed
 
     app.press(key)
     expect (key, app.night) == (key, expected)
+  }
+}
+
+// The nights that one of the other keys could lead to, from the lanes.
+fn nights_by_hand(app: App) -> List<Night> {
+  others = keys.filter(key => key is not :char('g'))
+  others.map(key => {
+    var by_hand = App { ..app, scene: :lanes, is_planning: false }
+    by_hand.press(key)
+    by_hand.night
+  })
+}
+
+test "all night, g spends one turn as another key could have" (number: u32, seed: u32) {
+  var app = App.new(number), rng = random.new(seed)
+  while not app.night.is_over() {
+    if app.night.calls_ahead().get(rng.below(20)) is some(call) { app.toggle(call) }
+    before = app
+    app.press(:char('g'))
+    if app.night == before.night {
+      expect app.night.is_at_home()
+      expect trip.timetable(app.night, app.trip.calls).legs.all(leg => leg is none)
+      app.press(:char(' '))
+    } else {
+      expect app.night.turn == before.night.turn + 1 and nights_by_hand(before).has(app.night)
+    }
   }
 }
 

@@ -2,7 +2,7 @@
 // here changes the night.
 import ./clock { Turn }
 import ./morning
-import ./night { Night }
+import ./night { Action, Night }
 import ./schedule { Call }
 import ./scripts
 import ./village { Spot }
@@ -44,6 +44,21 @@ pub fn timetable(tonight: Night, calls: [Call]) -> Timetable {
 
   back = at.turn + village.distance(at.spot, village.home)
   Timetable { legs, home: Turn.of(back), turns: min(back, clock.dawn) - tonight.turn }
+}
+
+// Whether she could still finish a call by going straight there.
+pub fn is_in_reach(tonight: Night, call: Call) -> Bool {
+  leg_from(position_in(tonight), tonight, call) is not none
+}
+
+// Returns the trip's next walk, wait or step, or none if she's home with no call left to do.
+pub fn next_action(tonight: Night, calls: [Call]) -> Action? {
+  call = calls.first_where(other => is_in_reach(tonight, other))
+    else return :walk(try village.way(tonight.spot, village.home))
+
+  (place, _) = tonight.steps_left(call.script)[0]
+  if village.way(tonight.spot, place.spot()) is some(direction) { return :walk(direction) }
+  if tonight.turn < call.opens { :wait } else { :join(call.script) }
 }
 
 pub type Simmer = lasts_the_night | spare(Size) | loses(Size)

@@ -1,7 +1,9 @@
 // Trips as the player sees them. Most of these are the ticket's cases, which are all on night 4.
+import random
 import extra/term_ui as ui
 import ./scripts { Script }
 import ./view
+import ./village
 
 const up = "\x1b[A"
 const down = "\x1b[B"
@@ -220,4 +222,139 @@ test "a simmer that lasts until dawn is enough for the night" {
   )
   var app = planned(" ".repeat(start - 3) + second_fire, [:melon])
   expect line_in(app.typed("")) == line
+}
+
+// The couplet is planned, and she's back at a fire with 3 turns to spare.
+fn ready_to_go() -> App {
+  var app = planned("", [:couplet])
+  _ = app.typed("p" + first_fire)
+  app
+}
+
+test "g takes her through the trip and home, and then spends nothing" {
+  var app = ready_to_go()
+  screen = app.typed("g".repeat(17))
+  expect screen.starts_with(" 21:25") and screen.contains("Cooked 17/")
+  expect screen.contains("husks ×28") and screen.contains("Simmers 3 turns")
+  expect screen.contains("You're back at the pot.") and line_in(screen) == ""
+
+  home = app.night
+  expect app.typed("g").contains("You're home, with no call left to do.") and app.night == home
+  expect app.typed(" ".repeat(120)).contains("20:20  Scholar  Took Bà Nụ her couplet")
+}
+
+test "the other keys work along the way, and the trip line follows them" {
+  var app = ready_to_go()
+  screen = app.typed("ggggg")
+  expect line_in(screen) == "Trip 12 turns, home 21:25: 3 to spare"
+  expect screen.contains("The old scholar's hands are too cold")
+  expect line_in(app.typed(" ")) == "Trip 12 turns, home 21:30: 2 to spare"
+  expect line_in(app.typed("\r")) == "Trip 11 turns, home 21:30: 2 to spare"
+}
+
+test "g works on all three screens, and then shows the lanes, or the fire if she's home" {
+  keys = each("", "\t", "p", "\tp")
+  var app = ready_to_go()
+  expect app.typed(keys + "g").contains("a step toward home") and app.night.turn == 1
+  expect app.typed("p\rp" + keys + "g").contains("Woodpile") and app.night.turn == 2
+  expect app.typed(keys + "g").contains("Woodpile") and app.night.turn == 2
+}
+
+test "g waits at the call's place until it opens" {
+  var app = planned("", [:leaves])
+  expect app.typed("g".repeat(18)).contains("Five minutes pass.")
+  expect app.night.spot == village.Place.well.spot() and app.night.visits.is_empty()
+  expect app.typed("g").contains("has washed four")
+}
+
+test "g skips a call that's too late, and breaks ties between walks as h does" {
+  var app = planned("", [:boat, :stove])
+  _ = app.typed(" ".repeat(10) + "g".repeat(10))
+  var by_hand = copy app
+  for _ in 0..7 { expect app.typed("g") == by_hand.typed("h") }
+  expect app.night.is_at_home() and app.night.visits.all(visit => visit.script is :boat)
+}
+
+test "a trip that scorches the pot does so as it said" {
+  var app = planned(drying_fire, [:stove, :boat])
+  screen = app.typed("g".repeat(26))
+  expect app.night.is_at_home() and screen.contains("Cooked 20/")
+  expect screen.contains("Scorched 2/6")
+}
+
+test "dawn cuts a trip short, g does nothing in the morning, and the next night has no trip" {
+  var app = planned(" ".repeat(102), [:melon])
+  morning = app.typed("g".repeat(18))
+  expect morning.contains("Heard how Mai An Tiêm") and app.typed("g") == morning
+  expect line_in(app.typed(each("r", "n"))) == "" and app.trip.calls.is_empty()
+}
+
+// Returns the number that follows some words in the trip line, or 0 if they aren't there.
+fn number_after(line: Str, words: Str) -> Int {
+  rest = line.cut_text(words).1 else return 0
+  rest.words().first()?.trim_suffix(",").to_int() else panic("no number in {line}")
+}
+
+// She builds some fire and plans some calls. Then she strays, so that calls are left half done or
+// become too late, and plans some more.
+fn after_some_play(number: u32, edit rng: random.Rng) -> App {
+  var app = App.new(number)
+  fires = ["", first_fire, first_fire + "1", drying_fire]
+  idle = if rng.below(2) == 0 { " ".repeat(rng.below(100)) + second_fire } else { "" }
+  _ = app.typed(idle + fires[rng.below(fires.size)])
+  strays = ["g", "ggggg", " ", "h", up, right, "\r"]
+  for _ in 0..=rng.below(3) {
+    for _ in 0..rng.below(6) { _ = app.typed(strays[rng.below(strays.size)]) }
+    _ = app.typed("p" + List.filled_by(3, _ => down.repeat(rng.below(3)) + "\r").join("") + "p")
+  }
+
+  _ = app.typed(" ".repeat(rng.below(12)) + "p")
+  app
+}
+
+test "if she presses only g, all that the screen says comes true" (number: u32, seed: u32) {
+  var rng = random.new(seed)
+  var app = after_some_play(number, edit rng)
+  if app.trip.calls.is_empty() { return }
+  screen = app.typed("")
+  (start, calls) = (app.night, app.trip.calls)
+  line = line_in(screen)
+  turns = number_after(line, "Trip ")
+  for _ in 0..turns { app.press(:char('g')) }
+
+  end = app.night
+  expect end.turn == start.turn + turns
+  expect line.contains("home {clock.time_of(end.turn)}:") == end.is_at_home()
+  expect line.contains("out at dawn:") == (end.is_over() and not end.is_at_home())
+  expect number_after(line, "loses ") == turns - (end.cooked - start.cooked)
+  expect number_after(line, "scorches ") == end.scorched - start.scorched
+  expect line.contains("burnt!") == (end.scorched >= 6)
+
+  var skipped = 0
+  for call in calls {
+    timing = timing_in(screen, call.script).cut(',').0
+    if end.next_step(call.script) is none {
+      last = end.visits.last_where(visit => visit.script == call.script) else panic("no visit")
+      expect timing == "done {clock.time_of(last.turn + 1)}"
+    } else {
+      expect timing == "too late" and end.steps_done(call.script) == start.steps_done(call.script)
+      skipped += 1
+    }
+  }
+
+  expect line.ends_with(", {skipped} too late") == (skipped > 0)
+  app.press(:char('g'))
+  expect app.night == end
+
+  // She waits until a turn fails to count, or until dawn.
+  while not app.night.is_over() and app.night.cooked - start.cooked == app.night.turn - start.turn {
+    app.press(:char(' '))
+  }
+
+  simmered = app.night.cooked - start.cooked
+  lasted = start.turn + simmered == clock.dawn
+  expect line.contains(": enough for the night") == lasted
+  if not lasted and not line.contains("loses") {
+    expect line.contains(": {simmered - turns} to spare")
+  }
 }

@@ -25,12 +25,16 @@ const stacking_keys = [
   ("↑↓", "look ahead"),
 ]
 
-const planning_keys = [("↑↓", "pick a call"), ("Enter", "add it to the trip, or remove it")]
+const planning_keys = [
+  ("↑↓", "pick a call"),
+  ("Enter", "add it to the trip, or remove it"),
+  ("g", "go"),
+]
 
 const trip_page_keys = [("p Tab", "back"), ("Space", "wait"), ("?", "help"), ("q", "quit")]
 
 // These go in the corner, at the end of whichever row has room.
-const trip_keys = [("p", "plan")]
+const trip_keys = [("p", "plan"), ("g", "go")]
 const trip_keys_left = 61
 
 const lanes_keys = [

@@ -379,6 +379,7 @@ const all_keys: [Str] = [
   "e",
   "h",
   "p",
+  "g",
   "?",
 ]
 
@@ -437,6 +438,7 @@ test "whichever calls meet at a place, each is shown whole, and so are the keys"
   }
 
   expect screen.contains("←↑↓→ walk  h a step toward home")
+  expect screen.contains("  p plan  g go")
   expect screen.contains("Tab the fire  Space wait  ? help  q quit")
 }
 
