@@ -4,6 +4,7 @@ import ./night { Night }
 import ./paint { Ink, panel_left, put }
 import ./schedule { Call }
 import ./scripts { Script, Step }
+import ./trip { Trip }
 import ./village
 
 const last_row = 17
@@ -22,14 +23,15 @@ pub fn reward_of(script: Script) -> Text {
   if script.kind is :errand(fuel, count) { "+{fuel.amount(count)}" } else { "a story" }
 }
 
-fn draw_call(edit frame: Frame, row: Int, tonight: Night, call: Call) {
+fn draw_call(edit frame: Frame, row: Int, tonight: Night, call: Call, number: Int?) {
   steps = tonight.steps_left(call.script)
   place = steps[0].0
   is_open = call.opens <= tonight.turn
   (mark, mark_ink) = mark_of(call.script)
   ink = if is_open { Ink.plain } else { Ink.faint }
 
-  put(edit frame, panel_left, row, "{mark} ", if is_open { mark_ink } else { :faint })
+  put(edit frame, panel_left, row, if number is some(shown) { "{shown} " } else { "" }, :heading)
+  paint.add(edit frame, "{mark} ", if is_open { mark_ink } else { :faint })
   paint.add(edit frame, places_of(steps), ink)
   put(
     edit frame,
@@ -47,11 +49,17 @@ fn draw_call(edit frame: Frame, row: Int, tonight: Night, call: Call) {
   paint.add(edit frame, timing, if walk + work > left { :danger } else { :faint })
 }
 
-// Lists as many calls as fit below `top`, the earliest first.
-pub fn draw(edit frame: Frame, top: Size, tonight: Night) {
+// The trip's calls come first, then those that she could still finish, and then the rest.
+fn calls_in_order(tonight: Night, planned: Trip) -> List<Call> {
+  others = tonight.calls_ahead().filter(call => not planned.calls.has(call))
+  planned.calls + others.sorted_by(call => not trip.is_in_reach(tonight, call))
+}
+
+// Lists as many calls as fit below `top`.
+pub fn draw(edit frame: Frame, top: Size, tonight: Night, planned: Trip) {
   require top < last_row
 
-  calls = tonight.calls_ahead()
+  calls = calls_in_order(tonight, planned)
   shown = calls.first_items((last_row - top) / 2)
   put(edit frame, panel_left, top, "Around the village", :heading)
   if calls.size > shown.size {
@@ -62,5 +70,7 @@ pub fn draw(edit frame: Frame, top: Size, tonight: Night) {
     put(edit frame, panel_left, top + 1, "Everyone is asleep.", :faint)
   }
 
-  for index, call in shown { draw_call(edit frame, top + 1 + 2 * index, tonight, call) }
+  for index, call in shown {
+    draw_call(edit frame, top + 1 + 2 * index, tonight, call, planned.number_of(call))
+  }
 }

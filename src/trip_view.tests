@@ -1,6 +1,7 @@
 // Trips as the player sees them. Most of these are the ticket's cases, which are all on night 4.
 import random
 import extra/term_ui as ui
+import ./night { Night }
 import ./scripts { Script }
 import ./view
 import ./village
@@ -357,4 +358,44 @@ test "if she presses only g, all that the screen says comes true" (number: u32, 
   if not lasted and not line.contains("loses") {
     expect line.contains(": {simmered - turns} to spare")
   }
+}
+
+// Returns the first row of each call in the list beside the scene, with single spaces.
+fn list_in(screen: Str) -> List<Text> {
+  rows = screen.lines()[..18].map(row => row.pad_end(80).char_list()[50..].map(c => "{c}").join(""))
+  rows
+    .filter(row => row.contains("! ") or row.contains("♪ "))
+    .map(row => row.words().list().join(" "))
+}
+
+test "the lists put the trip's calls first, numbered" {
+  var app = planned("", [:stove, :boat])
+  first: List<Text> = ["1 ♪ Hall a story", "2 ! Ferry +6 logs", "! Scholar → Bà Nụ +8 husks"]
+  expect list_in(app.typed("p")) == first
+  expect list_in(app.typed("\t"))[..4] == first + ["! Well +6 straw"]
+}
+
+test "the list at the fire keeps its room for the calls that she could still finish" {
+  var app = App.new(4)
+  expect list_in(app.typed(" ".repeat(14)))[0] == "! Scholar → Bà Nụ +8 husks"
+  expect list_in(app.typed(" ")) == ["♪ Hall a story", "! Ferry +6 logs", "! Well +6 straw"]
+  expect list_in(app.typed("  ")) == ["! Ferry +6 logs", "! Well +6 straw", "♪ Pagoda a story"]
+}
+
+test "the calls that she can't finish come last, unless they're in the trip" {
+  calls = [
+    Call { script: :stove, opens: 0, closes: 9 },
+    Call { script: :boat, opens: 0, closes: 9 },
+    Call { script: :leaves, opens: 0, closes: 9 },
+    Call { script: :flour, opens: 0, closes: 7 },
+    Call { script: :bell, opens: 0, closes: 9 },
+  ]
+  var app = App { night_number: 1, night: Night.new(copy calls[..]), scene: :lanes }
+  expect list_in(app.typed("p" + down.repeat(3) + "\r p")) == [
+    "1 ! Mill +8 husks",
+    "! Well +6 straw",
+    "! Pagoda +3 logs",
+    "♪ Hall a story",
+    "! Ferry +6 logs",
+  ]
 }

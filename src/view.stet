@@ -112,14 +112,14 @@ fn draw(edit frame: Frame, app: App, beat: Size) {
     }
     :yard => {
       yard_view.draw(edit frame, app, beat)
-      calls_view.draw(edit frame, 11, app.night)
+      calls_view.draw(edit frame, 11, app.night, app.trip)
       put_keys(edit frame, 22, stacking_keys)
       put_keys(edit frame, 23, yard_keys)
       put_keys(edit frame, 23, trip_keys, left: trip_keys_left)
     }
     :lanes => {
       lanes_view.draw(edit frame, app.night)
-      calls_view.draw(edit frame, 3, app.night)
+      calls_view.draw(edit frame, 3, app.night, app.trip)
       draw_choices(edit frame, app)
       put_keys(edit frame, 22, trip_keys, left: trip_keys_left)
       put_keys(edit frame, 23, lanes_keys)
