@@ -15,21 +15,27 @@ fn sections() -> List<(Text, Text)> {
     ),
     (
       "The pot",
-      "It simmers while the whole fire gives {hearth.min_simmer_heat} to {hearth.max_simmer_heat} heat, and a full pot lasts {hearth.full_pot} turns. The cakes need {night.turns_to_cook} simmering turns of the night's {clock.dawn}. Boiling over doesn't count, and a dry pot burns them. The forecast and its chart are exact, until you touch something.",
+      "It simmers while the whole fire gives {hearth.min_simmer_heat} to {hearth.max_simmer_heat} heat, and a full pot lasts {hearth.full_pot} turns. The cakes need {night.turns_to_cook} simmering turns of the night's {clock.dawn}. Boiling over doesn't count. A dry pot scorches, and six scorching turns burn the cakes. The forecast and its chart are exact, until you touch something.",
     ),
     (
       "The lanes",
-      "Each stretch of lane takes a turn, and so does each step of an errand (!) or a story (♪). Errands are repaid in fuel, which you'll need for long trips.",
+      "Each stretch of lane takes a turn, as does each step of an errand (!) or a story (♪). Errands are repaid in fuel, which you need for long trips.",
+    ),
+    (
+      "Trips",
+      "Press p to pick calls, and the trip line says when you'd be home, and what simmer you'd spare or lose. Each g takes one turn of the trip.",
     ),
   ]
 }
 
 pub fn draw(edit frame: Frame) {
   put_centered(edit frame, 40, 0, "~ Keep the Pot Boiling ~", :flame)
-  var row = put_paragraph(edit frame, 2, 2, opening, :husks)
+  var row = put_paragraph(edit frame, 1, 2, opening, :husks)
   for (title, text) in sections() {
-    put(edit frame, 2, row + 1, title, :heading)
-    row = put_paragraph(edit frame, 2, row + 2, text)
+    // A title has no row of its own, so that the help fits on one page.
+    top = row + 1
+    row = put_paragraph(edit frame, 1, top, "{title}. {text}")
+    put(edit frame, 1, top, "{title}.", :heading)
   }
 
   paint.put_keys(edit frame, 23, [("Any key", "go to the pot"), ("?", "brings this page back")])

@@ -1,6 +1,7 @@
 // A Session runs the view with no terminal.
 import random
 import ./clock
+import ./morning
 import ./night { Night }
 import ./player
 import ./schedule { Call }
@@ -309,6 +310,14 @@ test "in the morning she can play the same night again, or the next" {
 test "the help fits on one page, and the key that closes it does nothing else" {
   expect screen_after("?").lines()[..22].join("").contains("long trips.")
   expect screen_after("? ") == screen_after("")
+}
+
+test "the help explains trips and burning, and ends above its keys" {
+  rows = screen_after("?").lines()
+  help = rows.map(row => row.trim()).join(" ")
+  expect help.contains("six scorching turns burn the cakes") and morning.turns_to_burn == 6
+  expect help.contains("Press p to pick calls") and help.contains("g takes one turn of the trip.")
+  expect rows[22].is_blank() and rows[23].trim() == "Any key go to the pot  ? brings this page back"
 }
 
 test "quitting in the middle of a night has to be confirmed" {
