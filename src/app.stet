@@ -65,6 +65,11 @@ fn App.press_in_morning(edit self, key: Key) {
 }
 
 fn App.press_at_night(edit self, key: Key) {
+  // Planning never changes the night. On the trip page, only waiting and going do.
+  claim if key == :char('p') or (old @is_planning and key is not :char(' ' | 'g')) {
+    @night == old @night
+  }
+
   if key is not :up | :down { @turns_ahead = 0 }
   match key {
     :char(' ') => _ = @attempt(:wait)

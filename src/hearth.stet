@@ -73,11 +73,19 @@ pub fn Hearth.forecast(self) -> Forecast {
   Forecast { turns, ending: future.pot() }
 }
 
-// Returns how many of the coming turns the pot spends like this, if nobody touches the hearth.
-// Unlike the forecast, this goes on past a gap.
+// How many of the coming turns the pot spends like this, if nobody touches the hearth.
+pub spec fn count_left_alone(hearth: Hearth, pot: Pot, turns: Int) -> Int {
+  range_list(0, turns).count(turn => left_alone(hearth, turn).pot() == pot)
+}
+
+// Unlike the forecast, this count goes on past a gap.
 pub fn Hearth.turns_spent(self, pot: Pot, turns: Size) -> Size {
+  claim result == count_left_alone(self, pot, turns)
+
   var future = self, count = 0
-  for _ in 0..turns {
+  for turn in 0..turns {
+    invariant future == left_alone(self, turn) and count == count_left_alone(self, pot, turn)
+
     if future.pot() == pot { count += 1 }
     future = future.after_turn()
   }

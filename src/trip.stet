@@ -1,6 +1,7 @@
 // A trip that she plans: the calls that she means to answer, and when each would be done. Nothing
 // here changes the night.
 import ./clock { Turn }
+import ./hearth { Hearth }
 import ./morning
 import ./night { Action, Night }
 import ./schedule { Call }
@@ -66,7 +67,29 @@ pub type Simmer = lasts_the_night | spare(Size) | loses(Size)
 // What the pot does while she's away.
 pub data Outlook { simmer: Simmer, scorches: Size, is_burnt: Bool }
 
+spec fn simmers_for(fire: Hearth, turns: Int) -> Bool {
+  every turn in 0..turns { hearth.left_alone(fire, turn).pot() is :simmering }
+}
+
 pub fn outlook(tonight: Night, turns: Size) -> Outlook {
+  spec fire = tonight.hearth
+
+  // What's spare is all the simmer that's left when she's back, and none is lost before then.
+  claim if result.simmer is :spare(left) {
+    tonight.turn + turns + left < 120
+      and simmers_for(fire, turns + left)
+      and not simmers_for(fire, turns + left + 1)
+  }
+
+  claim (result.simmer is :lasts_the_night) == simmers_for(fire, 120 - tonight.turn)
+  claim if result.simmer is :loses(lost) {
+    not simmers_for(fire, turns)
+      and lost == turns - hearth.count_left_alone(fire, :simmering, turns)
+  }
+
+  claim result.scorches == hearth.count_left_alone(fire, :scorching, turns)
+  claim result.is_burnt == (tonight.scorched + result.scorches >= 6)
+
   forecast = tonight.hearth.forecast().turns
   simmer: Simmer = if tonight.simmers_until_dawn() {
     :lasts_the_night
