@@ -25,10 +25,19 @@ pub fn Script.is_story(self) -> Bool { @kind is :story }
 
 pub type Step = (Place, Str)
 
+pub spec fn turns_to_take(steps: [Step]) -> Int {
+  if steps.size <= 1 { return steps.size }
+  1 + village.turns_between(steps[0].0.spot(), steps[1].0.spot()) + turns_to_take(steps[1..])
+}
+
 // Returns the turns that these steps take, with the walks between them.
 pub fn turns_for(steps: [Step]) -> Int {
+  claim result == turns_to_take(steps)
+
   var turns = steps.size
   for i in 1..steps.size {
+    invariant turns - (steps.size - i + 1) + turns_to_take(steps[i - 1..]) == turns_to_take(steps)
+
     turns += village.distance(steps[i - 1].0.spot(), steps[i].0.spot())
   }
 

@@ -5,7 +5,7 @@ import ./hearth { Hearth }
 import ./morning
 import ./night { Action, Night }
 import ./schedule { Call }
-import ./scripts
+import ./scripts { Step }
 import ./village { Spot }
 
 // Where she is as a turn begins.
@@ -13,19 +13,89 @@ pub data Position { spot: Spot, turn: Int }
 
 fn position_in(tonight: Night) -> Position { Position { spot: tonight.spot, turn: tonight.turn } }
 
+// The rules for a trip again, a step at a time, for the claims.
+spec data Point { spot: Spot, turn: Int }
+
+spec fn now_in(tonight: Night) -> Point { Point { spot: tonight.spot, turn: tonight.turn } }
+
+spec fn steps_to_take(tonight: Night, call: Call) -> [Step] {
+  done = tonight.steps_done(call.script)
+  if done < call.script.steps().size { call.script.steps()[done..] } else { [] }
+}
+
+// She walks to each step's place, waits there if she's early, and spends a turn on it.
+spec fn after_steps(start: Point, steps: [Step], opens: Int) -> Point {
+  claim result.turn >= start.turn + steps.size
+
+  (place, _) = steps.first() else return start
+  arrives = start.turn + village.turns_between(start.spot, place.spot())
+  after_steps(Point { spot: place.spot(), turn: max(arrives, opens) + 1 }, steps[1..], opens)
+}
+
+// Where and when she finishes a call, or none if it's skipped.
+spec fn end_of(start: Point, tonight: Night, call: Call) -> Point? {
+  steps = steps_to_take(tonight, call)
+  end = after_steps(start, steps, call.opens)
+  if steps.size > 0 and end.turn <= call.closes { end } else { none }
+}
+
+spec fn after_calls(tonight: Night, calls: [Call]) -> Point {
+  claim result.turn >= tonight.turn
+
+  call = calls.last() else return now_in(tonight)
+  start = after_calls(tonight, calls[..calls.size - 1])
+  end_of(start, tonight, call) else start
+}
+
+// The turn at which the call at this index is done, or none if it's skipped.
+pub spec fn done_at(tonight: Night, calls: [Call], index: Int) -> Int? {
+  call = try calls.get(index)
+  end_of(after_calls(tonight, calls[..index]), tonight, call)?.turn
+}
+
+// The turn at which she's home, which may be after dawn.
+pub spec fn home_at(tonight: Night, calls: [Call]) -> Int {
+  end = after_calls(tonight, calls)
+  end.turn + village.turns_between(end.spot, village.home)
+}
+
 // One call's part of a trip: how long she waits for it to open, and where its last step leaves her.
 pub data Leg { waits: Int, end: Position }
 
 // Returns none if the call is too late, or has no step left.
 fn leg_from(start: Position, tonight: Night, call: Call) -> Leg? {
+  spec end = end_of(Point { spot: start.spot, turn: start.turn }, tonight, call)
+  claim if result is some(leg) {
+    end is some(point) and point.spot == leg.end.spot and point.turn == leg.end.turn
+  } else {
+    end is none
+  }
+
   steps = tonight.steps_left(call.script)
   (first, _) = try steps.first()
   (last, _) = try steps.last()
   arrives = start.turn + village.distance(start.spot, first.spot())
   begins = max(arrives, call.opens)
   done = begins + scripts.turns_for(steps)
+  proof steps_add_up(Point { spot: start.spot, turn: start.turn }, steps, call.opens)
   if done > call.closes { return none }
   Leg { waits: begins - arrives, end: Position { spot: last.spot(), turn: done } }
+}
+
+proof fn steps_add_up(start: Point, steps: [Step], opens: Int) {
+  require steps.size > 0
+
+  spec arrives = start.turn + village.turns_between(start.spot, steps[0].0.spot())
+  claim after_steps(start, steps, opens).turn == max(arrives, opens) + scripts.turns_to_take(steps)
+  claim after_steps(start, steps, opens).spot == steps[steps.size - 1].0.spot()
+
+  if steps.size > 1 {
+    steps_add_up(
+      Point { spot: steps[0].0.spot(), turn: max(arrives, opens) + 1 },
+      steps[1..],
+      opens,
+    )
+  }
 }
 
 pub data Timetable {
@@ -36,8 +106,22 @@ pub data Timetable {
 
 // Works out a trip that starts now, where she stands, and answers these calls in order.
 pub fn timetable(tonight: Night, calls: [Call]) -> Timetable {
+  claim result.legs.size == calls.size
+  claim every i in 0..calls.size { result.legs[i]?.end.turn == done_at(tonight, calls, i) }
+  claim if result.home is some(turn) {
+    turn == home_at(tonight, calls)
+  } else {
+    home_at(tonight, calls) > 120
+  }
+
+  claim tonight.turn + result.turns == min(home_at(tonight, calls), 120)
+
   var legs = List<Leg?>(), at = position_in(tonight)
-  for call in calls {
+  for index, call in calls {
+    invariant after_calls(tonight, calls[..index]) == Point { spot: at.spot, turn: at.turn }
+    invariant legs.size == index
+    invariant every i in 0..index { legs[i]?.end.turn == done_at(tonight, calls, i) }
+
     leg = leg_from(at, tonight, call)
     if leg is some(taken) { at = taken.end }
     legs.push(leg)
