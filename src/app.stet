@@ -84,8 +84,24 @@ fn App.press_at_night(edit self, key: Key) {
 }
 
 fn App.go(edit self) {
+  require not @night.is_over()
+  spec before = old @night
+  spec calls = (old @trip).calls
+
+  // Unless the trip is over, g spends exactly one turn, and leaves the hearth alone.
+  claim if trip.is_over(before, calls) { @night == before }
+  claim if trip.is_trip_in(before, calls) and not trip.is_over(before, calls) {
+    @night.turn == before.turn + 1 and @night.hearth == before.hearth.after_turn()
+  }
+
+  // It never puts the trip off its timetable.
+  claim if trip.is_trip_in(before, calls) { trip.is_on_time(before, @night, calls) }
+
   if trip.next_action(@night, @trip.calls) is some(action) {
     _ = @attempt(action)
+    proof if trip.is_trip_in(before, calls) {
+      trip.next_action_is_on_time(before, action, @night, calls)
+    }
   } else {
     @message = :news("You're home, with no call left to do.")
   }

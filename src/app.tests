@@ -83,6 +83,11 @@ test "all night, a key does its one action or nothing at all" (number: u32, seed
 
     app.press(key)
     expect (key, app.night) == (key, expected)
+
+    // The claims on `App.go` take this for granted.
+    planned = app.trip.calls
+    expect planned.all(call => expected.calls_ahead().has(call))
+    expect Set.of(planned.map(call => call.script)).size == planned.size
   }
 }
 

@@ -72,10 +72,12 @@ pub fn Night.steps_left(self, script: Script) -> [Step] { script.steps()[@steps_
 // Returns none once the errand or the story is finished.
 pub fn Night.next_step(self, script: Script) -> Step? { script.steps().get(@steps_done(script)) }
 
-// Returns the calls that are neither finished nor closed.
-pub fn Night.calls_ahead(self) -> List<Call> {
-  @calls.filter(call => @turn < call.closes and @next_step(call.script) is not none)
+// Whether a call is neither finished nor closed.
+pub fn Night.is_ahead(self, call: Call) -> Bool {
+  @turn < call.closes and @next_step(call.script) is not none
 }
+
+pub fn Night.calls_ahead(self) -> List<Call> { @calls.filter(call => @is_ahead(call)) }
 
 // Returns the place of the script's next step, if that step can be taken here and now.
 pub fn Night.place_to_join(self, script: Script) -> Place? {

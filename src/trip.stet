@@ -1,11 +1,13 @@
 // A trip that she plans: the calls that she means to answer, and when each would be done. Nothing
 // here changes the night.
+part trip_proofs
+
 import ./clock { Turn }
 import ./hearth { Hearth }
 import ./morning
 import ./night { Action, Night }
 import ./schedule { Call }
-import ./scripts { Step }
+import ./scripts { Script, Step }
 import ./village { Spot }
 
 // Where she is as a turn begins.
@@ -82,22 +84,6 @@ fn leg_from(start: Position, tonight: Night, call: Call) -> Leg? {
   Leg { waits: begins - arrives, end: Position { spot: last.spot(), turn: done } }
 }
 
-proof fn steps_add_up(start: Point, steps: [Step], opens: Int) {
-  require steps.size > 0
-
-  spec arrives = start.turn + village.turns_between(start.spot, steps[0].0.spot())
-  claim after_steps(start, steps, opens).turn == max(arrives, opens) + scripts.turns_to_take(steps)
-  claim after_steps(start, steps, opens).spot == steps[steps.size - 1].0.spot()
-
-  if steps.size > 1 {
-    steps_add_up(
-      Point { spot: steps[0].0.spot(), turn: max(arrives, opens) + 1 },
-      steps[1..],
-      opens,
-    )
-  }
-}
-
 pub data Timetable {
   legs: List<Leg?>,  // One for each call, or none where it's too late.
   home: Turn?,       // When she's back, or none if dawn comes first.
@@ -133,11 +119,67 @@ pub fn timetable(tonight: Night, calls: [Call]) -> Timetable {
 
 // Whether she could still finish a call by going straight there.
 pub fn is_in_reach(tonight: Night, call: Call) -> Bool {
+  claim result == can_finish(tonight, call)
+
   leg_from(position_in(tonight), tonight, call) is not none
+}
+
+// Whether these are calls of this night, and none is there twice.
+pub spec fn is_trip_in(tonight: Night, calls: [Call]) -> Bool {
+  every i in 0..calls.size {
+    tonight.calls.has(calls[i]) and every j in 0..i { calls[j].script != calls[i].script }
+  }
+}
+
+spec fn can_finish(tonight: Night, call: Call) -> Bool {
+  end_of(now_in(tonight), tonight, call) is not none
+}
+
+spec fn is_step_toward(tonight: Night, goal: Spot, action: Action) -> Bool {
+  action is :walk(direction)
+    and tonight.spot.next(direction) is some(spot)
+    and village.turns_between(spot, goal) == village.turns_between(tonight.spot, goal) - 1
+}
+
+spec fn is_next_for(tonight: Night, call: Call, action: Action) -> Bool {
+  (place, _) = steps_to_take(tonight, call).first() else return false
+  if tonight.spot != place.spot() { return is_step_toward(tonight, place.spot(), action) }
+  action == if tonight.turn < call.opens { :wait } else { :join(call.script) }
+}
+
+spec fn is_next(tonight: Night, calls: [Call], action: Action) -> Bool {
+  index = calls.find_where(call => can_finish(tonight, call))
+    else return is_step_toward(tonight, village.home, action)
+  is_next_for(tonight, calls[index], action)
+}
+
+// Whether she's home, with no call left to do.
+pub spec fn is_over(tonight: Night, calls: [Call]) -> Bool {
+  tonight.spot == village.home and every call in calls { not can_finish(tonight, call) }
+}
+
+// Whether a turn later, every time in the trip's timetable has either come true or stayed the same.
+pub spec fn is_on_time(before: Night, after: Night, calls: [Call]) -> Bool {
+  home_at(after, calls) == home_at(before, calls)
+    and every i in 0..calls.size { is_call_on_time(before, after, calls, i) }
+}
+
+spec fn is_call_on_time(before: Night, after: Night, calls: [Call], index: Int) -> Bool {
+  call = calls.get(index) else return false
+  is_just_finished = steps_to_take(before, call).size > 0 and steps_to_take(after, call).size == 0
+  done_at(before, calls, index)
+    == if is_just_finished { after.turn } else { done_at(after, calls, index) }
 }
 
 // Returns the trip's next walk, wait or step, or none if she's home with no call left to do.
 pub fn next_action(tonight: Night, calls: [Call]) -> Action? {
+  claim tonight.spot.is_on_lanes()
+  claim if result is some(action) {
+    is_next(tonight, calls, action) and not is_over(tonight, calls)
+  } else {
+    is_over(tonight, calls)
+  }
+
   call = calls.first_where(other => is_in_reach(tonight, other))
     else return :walk(try village.way(tonight.spot, village.home))
 
@@ -202,6 +244,17 @@ pub fn Trip.timetable_with(self, tonight: Night, call: Call) -> Timetable {
 
 // Removes a call, or adds it to the end. Returns false if it's too late to be added.
 pub fn Trip.toggle(edit self, tonight: Night, call: Call) -> Bool {
+  spec before = old @calls
+  claim result == (before.has(call) or done_at(tonight, before + [call], before.size) is not none)
+  claim @calls
+    == if before.find(call) is some(index) {
+      before.without(index)
+    } else if result {
+      before + [call]
+    } else {
+      before
+    }
+
   if @calls.find(call) is some(index) {
     _ = @calls.remove(index)
     return true
@@ -212,8 +265,26 @@ pub fn Trip.toggle(edit self, tonight: Night, call: Call) -> Bool {
   true
 }
 
+spec fn still_ahead(tonight: Night, calls: [Call]) -> [Call] {
+  calls.filter(call => tonight.turn < call.closes and steps_to_take(tonight, call).size > 0)
+}
+
 // Drops the calls that are finished or closed. One that's only too late may yet be rescued.
 pub fn Trip.keep_up_with(edit self, tonight: Night) {
-  ahead = tonight.calls_ahead()
-  @calls.retain(call => ahead.has(call))
+  spec before = old @calls
+  claim @calls == still_ahead(tonight, before)
+
+  // That changes none of the trip's times.
+  claim home_at(tonight, @calls) == home_at(tonight, before)
+  claim every i in 0..before.size {
+    if done_at(tonight, before, i) is some(turn) {
+      index = still_ahead(tonight, before[..i]).size
+      @calls.get(index) == before[i] and done_at(tonight, @calls, index) == turn
+    }
+  } by {
+    kept_call_is_on_time(tonight, before, i)
+  }
+
+  proof dropped_calls_take_no_time(tonight, before)
+  @calls.retain(call => tonight.is_ahead(call))
 }

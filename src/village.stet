@@ -85,6 +85,7 @@ fn Spot.index(self) -> Size { @y * width + @x }
 // The same as `distance`, with a value for every spot, as claims need.
 pub spec fn turns_between(from: Spot, to: Spot) -> Int {
   claim result >= 0
+  claim if from == to { result == 0 }
 
   distances[from.index()][to.index()] else 0
 }
