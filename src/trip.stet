@@ -105,7 +105,6 @@ pub fn timetable(tonight: Night, calls: [Call]) -> Timetable {
   var legs = List<Leg?>(), at = position_in(tonight)
   for index, call in calls {
     invariant after_calls(tonight, calls[..index]) == Point { spot: at.spot, turn: at.turn }
-    invariant legs.size == index
     invariant every i in 0..index { legs[i]?.end.turn == done_at(tonight, calls, i) }
 
     leg = leg_from(at, tonight, call)

@@ -35,7 +35,6 @@ proof fn stays_too_late(before: Night, action: Action, after: Night, call: Call)
   claim not can_finish(after, call)
 
   spec steps = steps_to_take(before, call)
-  prove steps_to_take(after, call) == steps
   if steps.size > 0 {
     steps_add_up(now_in(before), steps, call.opens)
     steps_add_up(now_in(after), steps, call.opens)
@@ -45,6 +44,7 @@ proof fn stays_too_late(before: Night, action: Action, after: Night, call: Call)
   }
 }
 
+// The call that she's making for ends where and when it would have.
 proof fn ends_the_same(before: Night, action: Action, after: Night, call: Call) {
   require leads_to(before, action, after),
     is_next_for(before, call, action),
@@ -55,15 +55,6 @@ proof fn ends_the_same(before: Night, action: Action, after: Night, call: Call) 
     } else {
       end_of(now_in(after), after, call)
     }
-
-  spec steps = steps_to_take(before, call)
-  prove steps_to_take(after, call) == if action is :join(_) { steps[1..] } else { steps }
-  prove after_steps(now_in(after), steps_to_take(after, call), call.opens)
-      == after_steps(now_in(before), steps, call.opens) by {
-    cases action
-    unfold after_steps(now_in(before), steps, call.opens) 1
-    unfold after_steps(now_in(after), steps, call.opens) 1
-  }
 }
 
 proof fn skipped_calls_take_no_time(tonight: Night, calls: [Call], count: Int) {
@@ -92,34 +83,26 @@ pub proof fn next_action_is_on_time(before: Night, action: Action, after: Night,
   claim is_on_time(before, after, calls)
 
   spec first = calls.find_where(call => can_finish(before, call)) else calls.size
-  prove every i in 0..calls.size { i == first or action != :join(calls[i].script) }
-  prove every i in 0..calls.size {
-    i == first or steps_to_take(after, calls[i]) == steps_to_take(before, calls[i])
-  }
 
+  // The calls before the one that she's making for are skipped, and still will be.
   prove every i in 0..first { not can_finish(after, calls[i]) } by {
     stays_too_late(before, action, after, calls[i])
   }
 
-  prove every i in 0..first { is_call_on_time(before, after, calls, i) } by {
-    skipped_calls_take_no_time(before, calls, i)
-    skipped_calls_take_no_time(after, calls, i)
-  }
+  prove every i in 0..first { is_call_on_time(before, after, calls, i) }
 
   skipped_calls_take_no_time(before, calls, first)
   skipped_calls_take_no_time(after, calls, first)
+
+  // That one ends where and when it would have, so the rest do too.
   if first < calls.size {
     ends_the_same(before, action, after, calls[first])
-    prove is_call_on_time(before, after, calls, first)
-    prove after_calls(after, calls[..first + 1]) == after_calls(before, calls[..first + 1])
     prove every i in first + 1..calls.size { is_call_on_time(before, after, calls, i) } by {
       later_calls_agree(before, after, calls, first + 1, i)
     }
 
     later_calls_agree(before, after, calls, first + 1, calls.size)
   }
-
-  prove calls[..calls.size] == calls
 }
 
 proof fn dropped_calls_take_no_time(tonight: Night, calls: [Call]) {
@@ -128,8 +111,6 @@ proof fn dropped_calls_take_no_time(tonight: Night, calls: [Call]) {
   if calls.last() is some(call) {
     spec earlier = calls[..calls.size - 1]
     dropped_calls_take_no_time(tonight, earlier)
-    prove still_ahead(tonight, calls)
-      == still_ahead(tonight, earlier) + still_ahead(tonight, [call])
   }
 }
 
