@@ -1,6 +1,6 @@
 // A trip that she plans: the calls that she means to answer, and when each would be done. Nothing
 // here changes the night.
-part trip_proofs
+part trip_spec, trip_proofs
 
 import ./clock { Turn }
 import ./hearth { Hearth }
@@ -14,52 +14,6 @@ import ./village { Spot }
 pub data Position { spot: Spot, turn: Int }
 
 fn position_in(tonight: Night) -> Position { Position { spot: tonight.spot, turn: tonight.turn } }
-
-// The rules for a trip again, a step at a time, for the claims.
-spec data Point { spot: Spot, turn: Int }
-
-spec fn now_in(tonight: Night) -> Point { Point { spot: tonight.spot, turn: tonight.turn } }
-
-spec fn steps_to_take(tonight: Night, call: Call) -> [Step] {
-  done = tonight.steps_done(call.script)
-  if done < call.script.steps().size { call.script.steps()[done..] } else { [] }
-}
-
-// She walks to each step's place, waits there if she's early, and spends a turn on it.
-spec fn after_steps(start: Point, steps: [Step], opens: Int) -> Point {
-  claim result.turn >= start.turn + steps.size
-
-  (place, _) = steps.first() else return start
-  arrives = start.turn + village.turns_between(start.spot, place.spot())
-  after_steps(Point { spot: place.spot(), turn: max(arrives, opens) + 1 }, steps[1..], opens)
-}
-
-// Where and when she finishes a call, or none if it's skipped.
-spec fn end_of(start: Point, tonight: Night, call: Call) -> Point? {
-  steps = steps_to_take(tonight, call)
-  end = after_steps(start, steps, call.opens)
-  if steps.size > 0 and end.turn <= call.closes { end } else { none }
-}
-
-spec fn after_calls(tonight: Night, calls: [Call]) -> Point {
-  claim result.turn >= tonight.turn
-
-  call = calls.last() else return now_in(tonight)
-  start = after_calls(tonight, calls[..calls.size - 1])
-  end_of(start, tonight, call) else start
-}
-
-// The turn at which the call at this index is done, or none if it's skipped.
-pub spec fn done_at(tonight: Night, calls: [Call], index: Int) -> Int? {
-  call = try calls.get(index)
-  end_of(after_calls(tonight, calls[..index]), tonight, call)?.turn
-}
-
-// The turn at which she's home, which may be after dawn.
-pub spec fn home_at(tonight: Night, calls: [Call]) -> Int {
-  end = after_calls(tonight, calls)
-  end.turn + village.turns_between(end.spot, village.home)
-}
 
 // One call's part of a trip: how long she waits for it to open, and where its last step leaves her.
 pub data Leg { waits: Int, end: Position }
@@ -123,53 +77,6 @@ pub fn is_in_reach(tonight: Night, call: Call) -> Bool {
   leg_from(position_in(tonight), tonight, call) is not none
 }
 
-// Whether these are calls of this night, and none is there twice.
-pub spec fn is_trip_in(tonight: Night, calls: [Call]) -> Bool {
-  every i in 0..calls.size {
-    tonight.calls.has(calls[i]) and every j in 0..i { calls[j].script != calls[i].script }
-  }
-}
-
-spec fn can_finish(tonight: Night, call: Call) -> Bool {
-  end_of(now_in(tonight), tonight, call) is not none
-}
-
-spec fn is_step_toward(tonight: Night, goal: Spot, action: Action) -> Bool {
-  action is :walk(direction)
-    and tonight.spot.next(direction) is some(spot)
-    and village.turns_between(spot, goal) == village.turns_between(tonight.spot, goal) - 1
-}
-
-spec fn is_next_for(tonight: Night, call: Call, action: Action) -> Bool {
-  (place, _) = steps_to_take(tonight, call).first() else return false
-  if tonight.spot != place.spot() { return is_step_toward(tonight, place.spot(), action) }
-  action == if tonight.turn < call.opens { :wait } else { :join(call.script) }
-}
-
-spec fn is_next(tonight: Night, calls: [Call], action: Action) -> Bool {
-  index = calls.find_where(call => can_finish(tonight, call))
-    else return is_step_toward(tonight, village.home, action)
-  is_next_for(tonight, calls[index], action)
-}
-
-// Whether she's home, with no call left to do.
-pub spec fn is_over(tonight: Night, calls: [Call]) -> Bool {
-  tonight.spot == village.home and every call in calls { not can_finish(tonight, call) }
-}
-
-// Whether a turn later, every time in the trip's timetable has either come true or stayed the same.
-pub spec fn is_on_time(before: Night, after: Night, calls: [Call]) -> Bool {
-  home_at(after, calls) == home_at(before, calls)
-    and every i in 0..calls.size { is_call_on_time(before, after, calls, i) }
-}
-
-spec fn is_call_on_time(before: Night, after: Night, calls: [Call], index: Int) -> Bool {
-  call = calls.get(index) else return false
-  is_just_finished = steps_to_take(before, call).size > 0 and steps_to_take(after, call).size == 0
-  done_at(before, calls, index)
-    == if is_just_finished { after.turn } else { done_at(after, calls, index) }
-}
-
 // Returns the trip's next walk, wait or step, or none if she's home with no call left to do.
 pub fn next_action(tonight: Night, calls: [Call]) -> Action? {
   claim tonight.spot.is_on_lanes()
@@ -191,10 +98,6 @@ pub type Simmer = lasts_the_night | spare(Size) | loses(Size)
 
 // What the pot does while she's away.
 pub data Outlook { simmer: Simmer, scorches: Size, is_burnt: Bool }
-
-spec fn simmers_for(fire: Hearth, turns: Int) -> Bool {
-  every turn in 0..turns { hearth.left_alone(fire, turn).pot() is :simmering }
-}
 
 pub fn outlook(tonight: Night, turns: Size) -> Outlook {
   spec fire = tonight.hearth
@@ -262,10 +165,6 @@ pub fn Trip.toggle(edit self, tonight: Night, call: Call) -> Bool {
   if @timetable_with(tonight, call).legs[@calls.size] is none { return false }
   @calls.push(call)
   true
-}
-
-spec fn still_ahead(tonight: Night, calls: [Call]) -> [Call] {
-  calls.filter(call => tonight.turn < call.closes and steps_to_take(tonight, call).size > 0)
 }
 
 // Drops the calls that are finished or closed. One that's only too late may yet be rescued.
