@@ -399,3 +399,32 @@ test "the calls that she can't finish come last, unless they're in the trip" {
     "! Ferry +6 logs",
   ]
 }
+
+test "a trip of every call fits on all three screens" {
+  calls = Script.all.map(script => Call { script, opens: 0, closes: clock.dawn })
+  var app = App { night_number: 1, night: Night.new(calls) }
+  _ = app.typed(drying_fire + "p")
+  for script in [
+    Script.leaves,
+    :bell,
+    :demons,
+    :couplet,
+    :prince,
+    :calf,
+    :pole,
+    :boat,
+    :melon,
+    :stove,
+    :flour,
+    :moon,
+    :branch,
+  ] {
+    _ = app.enter_on(script)
+  }
+
+  page = app.typed(" ".repeat(7))
+  expect row_of(page, :branch)
+    == ">13 Carry blossom to the hall Garden → Hall +6 logs 06:00 done 05:20"
+  line = " Trip 112 turns, home 05:55: loses 99, scorches 6, burnt! ─"
+  for keys in ["", "p", "\t"] { expect app.typed(keys).contains(line) }
+}

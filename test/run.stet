@@ -1,5 +1,6 @@
 // Types into the built program, PROGRAM, on a terminal of its own, and checks what it draws.
-// It waits out a whole night. Whole screens are tested with a ui.Session, in src/view.tests.
+// It plans a trip and sets out, and then waits out the night. Whole screens are tested with a
+// ui.Session, in src/view.tests.
 import exec
 import net
 import settings
@@ -32,7 +33,11 @@ fn main() {
   wait_for(terminal, edit screen, "20:00")
   terminal.add(" ".bytes)
   wait_for(terminal, edit screen, "20:05")
-  terminal.add(" ".repeat(119).bytes)
+  terminal.add("p\r".bytes)
+  wait_for(terminal, edit screen, "done ")
+  terminal.add("g".bytes)
+  wait_for(terminal, edit screen, "Home is 1 turn away")
+  terminal.add(" ".repeat(118).bytes)
   wait_for(terminal, edit screen, "Simmered 12 of 120 turns")
   terminal.add("q".bytes)
 
