@@ -15,11 +15,17 @@ It needs a terminal of at least 80 by 24. Time only passes when you spend a turn
 |-|-|
 | At the fire | `←` `→` pick a pile. `1` `2` `3` lay straw, husks or a log, and `x` takes one back. `,` `.` move the top piece with the tongs. `↑` `↓` look ahead. `w` tops up the water, and `e` fetches an ember for a dead fire. |
 | In the lanes | The arrows walk, and `h` takes a step toward home. `Enter` helps or listens, and a digit picks another call at the same place. |
-| Anywhere, until dawn | `Tab` switches between the fire and the lanes. `Space` waits, `?` explains and `q` quits. |
+| On the trip page | `↑` `↓` pick a call. `Enter` adds it to the end of the trip, or removes it. `p` or `Tab` goes back. |
+| Anywhere, until dawn | `Tab` switches between the fire and the lanes. `p` opens the trip page, and `g` spends a turn on the trip, or on a step toward home if no call is left to do. `Space` waits, `?` explains and `q` quits. |
 | In the morning | `n` starts the next night, `r` plays this one again and `q` quits. |
 
 For a first fire, press a key to close the help, and then `3` `2` `→` `3` `2`. The forecast goes from
 12 turns to 20.
+
+For a first trip, on night 4, go on with `p` and `Enter`. The trip line follows every key, so you can
+build the fire to fit it. Then press `g` until you're home.
+
+    Trip 17 turns, home 21:25: 3 to spare
 
 ## What's proved
 The fire and the pot:
@@ -47,6 +53,20 @@ What she does:
   it needs. But only unlit fuel can be taken back, and only a dead fire gets an ember. She can help
   or listen just when the call is open and she's at its next step. A refusal changes nothing.
 
+Trips:
+- The times worked out for a trip are those of taking each call's remaining steps in order, by
+  shortest walks, waiting where she's early, and then walking home. A call is skipped just when its
+  last step couldn't be taken before it closes, and the trip's turns are counted until dawn.
+- A call is added at the end, and is refused just when it would be too late. Removing one leaves the
+  rest in order. Dropping those that are finished or closed changes none of the trip's times.
+- If nobody touches the hearth, the spare, lost and scorching turns worked out for a trip of some
+  length are exact, and so are the verdicts "enough for the night" and "burnt!".
+- `p` doesn't change the night, and nor does any key on the trip page but `Space` and `g`.
+- `g` spends exactly one turn and doesn't tend the hearth, unless she's home with no call left to
+  do, and then it leaves the night as it is. Afterward, each call is either finished just when it was
+  due, or is due when it was before, or is still skipped. She's due home when she was before. This
+  takes it that the trip has only this night's calls, each once, which is only tested.
+
 The morning:
 - The log of visits gains an entry just when she helps or listens, with the true time and place.
 - The record has one entry for each errand or story in that log, and no other. The entry holds her
@@ -54,22 +74,26 @@ The morning:
 - Six scorching turns burn the cakes. Otherwise they're cooked through from 108 simmering turns,
   hard at the heart from 90, half cooked from 54, and raw below that.
 
-These proofs are about one action or one turn, and stop short of the keys and the screen. No action
-can panic, short of a woodpile of 2^56 pieces. The other proofs say nothing of a call that
-panics. Any index or sum that the compiler can't prove safe is checked as the game runs.
+These proofs are about one action or one turn. They stop short of the screen, and of the keys that
+they don't name. No action can panic, short of a woodpile of 2^56 pieces. The other proofs, including
+those about trips, say nothing of a call that panics. Any index or sum that the compiler can't prove safe is checked as the game runs.
 
 ## What's only tested
 - That each key does its one action, and changes the night in no other way, and never unseen.
 - What's drawn or printed, including each piece's "in 3", the forecast as it's shown, the list of
   calls, the record's wording and totals, and that nothing runs off the screen. Nothing checks the
   pictures, or any color but the red of a call that's too late to finish.
+- That a whole trip comes true as it's shown on the page and in the trip line, if she presses only
+  `g`. Also the turns that she'd wait, the order of the lists, that ties between walks go as for `h`,
+  and that one of the other keys could have done what `g` does.
 - The fire, the woodpile and the counts that a night begins with.
-- The map, with its lanes, places and distances, and the hours of the calls.
+- Where the map's lanes and places are, and the hours of the calls.
 - Which reason a refusal gives.
 - That every night can be won. A scripted player answers each call, at each time that it can open,
   and still cooks the cakes through.
 
 ## The code
 In src/, the rules are in stack (the fire), hearth (the pot and the forecast), night (the player's
-actions), village, schedule and morning. The errands and stories are in scripts. app turns keys into
-actions, and the files whose names end in view draw the screen.
+actions), trip, village, schedule and morning. trip_spec and trip_proofs hold the terms and the lemmas
+for trip's claims. The errands and stories are in scripts. app turns keys into actions, and the files
+whose names end in view draw the screen.
