@@ -313,9 +313,8 @@ fn after_some_play(number: u32, edit rng: random.Rng) -> App {
   app
 }
 
-test "if she presses only g, all that the screen says comes true" (number: u32, seed: u32) {
-  var rng = random.new(seed)
-  var app = after_some_play(number, edit rng)
+// Presses only g, from the trip page, and compares the night with all that the screen said.
+fn expect_trip_to_come_true(edit app: App) {
   if app.trip.calls.is_empty() { return }
   screen = app.typed("")
   (start, calls) = (app.night, app.trip.calls)
@@ -358,6 +357,20 @@ test "if she presses only g, all that the screen says comes true" (number: u32, 
   if not lasted and not line.contains("loses") {
     expect line.contains(": {simmered - turns} to spare")
   }
+}
+
+test "if she presses only g, all that the screen says comes true" (number: u32, seed: u32) {
+  var rng = random.new(seed)
+  var app = after_some_play(number, edit rng)
+  expect_trip_to_come_true(edit app)
+}
+
+// Random play seldom sets out this late.
+test "a trip comes true as dawn draws near, with a fire or without" {
+  waits = " ".repeat(each(96..=102) - 3)
+  var app = planned(waits + each("   ", second_fire), [:melon])
+  expect app.trip.calls.size == 1
+  expect_trip_to_come_true(edit app)
 }
 
 // Returns the first row of each call in the list beside the scene, with single spaces.
