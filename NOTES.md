@@ -1,8 +1,9 @@
 # Notes
 
 ## Open questions
-- Should the trip line say "burnt!" if the cakes are burnt already, and the trip itself scorches
-  nothing? Here it does, since the night's total would be six or more.
+- Should `u` reach back past a turn that she has spent? Here it never does. Putting the stack and
+  the woodpile back would unburn the fire, or lose an errand's gift, against rules 4 and 5. A turn
+  over a dead, cold fire needn't do either, but it ends undoing too, so that there's one plain rule.
 
 ## Rules that must always hold
 1. A piece of fuel catches when its neighbors in the stack have given it enough heat, and never
@@ -17,6 +18,9 @@
 8. If I press only `g`, the trip comes true: each call that isn't too late is done when shown, and
    I'm home when shown, with just the spare, lost and scorching turns shown.
 9. Planning never changes the night, and `g` does only what one of the old keys could have done.
+10. If I change the stack and press `u` straight away, the night is exactly as it was before the
+    change.
+11. `u` never spends a turn, and never changes which calls are in my trip.
 
 ## Other rules
 - A night is 120 turns of five minutes, from 20:00 to 06:00. It isn't saved.
@@ -62,7 +66,7 @@ Trips:
   "enough for the night" if the simmer lasts until dawn. If the forecast is shorter than the trip,
   "loses" counts the trip's turns that won't simmer, and the simmer may resume meanwhile.
 - The line then adds the trip's scorching turns, "burnt!" if the night's total would be six or more,
-  and the number of calls that are too late.
+  and the number of calls that are too late. It says "burnt!" even if the cakes are burnt already.
 - A trip that dawn would cut short is counted only until then, on the page too, and says "out at
   dawn". One that ends just at dawn says "home 06:00".
 - `g` spends one turn on the trip's next walk, wait or step, or else on a step toward home. At home
@@ -70,3 +74,14 @@ Trips:
   fire if she's home.
 - The lists beside the fire and the lanes have the trip's calls first, numbered, then those that she
   could still finish by going straight there, then the rest. The last two are in opening order.
+
+Undoing:
+- A change is a piece laid, taken back or moved with the tongs. At the fire, `u` puts the stack, the
+  woodpile and the picked pile back as they were before the last change, warmth and all, and says
+  "Undone." Each further `u` undoes the change before, with no limit. There's no redo.
+- Spending a turn, in any way, leaves nothing to undo. So topping up and fetching an ember can't be
+  undone. Keys that are refused, or that neither spend a turn nor make a change, don't affect it.
+- With nothing to undo, as when a night begins or she's away from home, `u` says "Nothing to undo."
+  and changes nothing else, not even how far she's looking ahead. Undoing a change ends the look.
+- "Undone." and "Nothing to undo." are cleared by her next change to the stack or the trip.
+- `u` does nothing in the lanes, on the trip page or in the morning.
