@@ -16,6 +16,9 @@ pub type Pause = help | asking_to_quit
 // What the last key led to.
 pub type Message = news(Text) | warning(Text)
 
+// How things stood just before a change to the stack.
+pub data Snapshot { night: Night, cursor: Column }
+
 pub data App {
   night_number: u32,
   night: Night,
@@ -28,9 +31,14 @@ pub data App {
   turns_ahead: hearth.Water = 0,  // How far into the fire's future the player is looking.
   message: Message = :news(first_advice),
   has_quit: Bool = false,
+
+  // One for each change that she can undo. They're shared, since every event copies the app.
+  history: List<Frozen<Snapshot>> = [],
 }
 
 const first_advice = "\"Lay a log, and husks on top of it,\" says Grandmother, \"then the same again beside it. Each lights the next.\" She goes in to sleep."
+
+const undone = Message.news("Undone.")
 
 pub fn App.new(night_number: u32) -> App {
   App { night_number, night: Night.new(schedule.for_night(night_number)) }
@@ -70,7 +78,7 @@ fn App.press_at_night(edit self, key: Key) {
     @night == old @night
   }
 
-  if key is not :up | :down { @turns_ahead = 0 }
+  if key is not :up | :down | :char('u') { @turns_ahead = 0 }
   match key {
     :char(' ') => _ = @attempt(:wait)
     :char('?') => @pause = :help
@@ -132,7 +140,7 @@ fn App.pick(edit self, row: Int) {
 
 fn App.toggle(edit self, call: Call) {
   if @trip.toggle(@night, call) {
-    @clear_warning()
+    @clear_reply()
   } else {
     @message = :warning("That call would close before you could finish it.")
   }
@@ -188,6 +196,7 @@ fn App.press_in_yard(edit self, key: Key) {
     :char('x') | :backspace | :delete => @tend(:take_back(@cursor))
     :char(',' | '<') => @shift_to(@cursor - 1)
     :char('.' | '>') => @shift_to(@cursor + 1)
+    :char('u') => @undo()
     :char('w') => @tend(:top_up)
     :char('e') => @tend(:fetch_ember(@cursor))
     else => {}
@@ -202,13 +211,26 @@ fn App.shift_to(edit self, place: Int) {
   if @attempt(:tend(:shift(@cursor, column))) { @cursor = column }
 }
 
+fn App.undo(edit self) {
+  if @history.pop() is some(before) {
+    (@night, @cursor) = (before.night, before.cursor)
+    @turns_ahead = 0
+    @message = undone
+  } else {
+    @message = :warning("Nothing to undo.")
+  }
+}
+
 // Returns false if the action was refused.
 fn App.attempt(edit self, action: Action) -> Bool {
+  before = Snapshot { night: @night, cursor: @cursor }
   @night.act(action) catch refusal {
     @message = :warning(refusal.message)
     return false
   }
 
+  // Only stacking takes no time. Undoing past anything else would unburn the fire.
+  if @night.turn == before.night.turn { @history.push(Frozen.of(before)) } else { @history.clear() }
   @trip.keep_up_with(@night)
   @narrate(action)
   true
@@ -221,13 +243,13 @@ fn App.narrate(edit self, action: Action) {
     :join(script) => @message = :news(line_just_played(@night, script))
     :tend(:top_up) => @message = :news("You ladle in hot water until it covers the cakes.")
     :tend(:fetch_ember(_)) => @message = :news("You bring an ember from the kitchen stove.")
-    :tend(_) => @clear_warning()
+    :tend(_) => @clear_reply()
   }
 }
 
-// Advice stays on the screen while she stacks or plans.
-fn App.clear_warning(edit self) {
-  if @message is :warning(_) { @message = :news("") }
+// Advice stays on the screen while she stacks or plans, but the reply to an earlier key doesn't.
+fn App.clear_reply(edit self) {
+  if @message is :warning(_) or @message == undone { @message = :news("") }
 }
 
 fn line_just_played(tonight: Night, script: Script) -> Text {

@@ -23,6 +23,7 @@ const stacking_keys = [
   ("x", "take back"),
   (", .", "tongs"),
   ("↑↓", "look ahead"),
+  ("u", "undo"),
 ]
 
 const planning_keys = [
