@@ -14,6 +14,7 @@ const keys: [Key] = [
   :char('2'),
   :char('3'),
   :char('x'),
+  :char('u'),
   :char(','),
   :char('.'),
   :char('<'),
@@ -71,24 +72,84 @@ fn action_of(key: Key, app: App) -> Action? {
   }
 }
 
-// The claims on `Night.act` only hold for the game if the keys change the night in no other way.
-test "all night, a key does its one action or nothing at all" (number: u32, seed: u32) {
-  var app = App.new(number), rng = random.new(seed)
-  var expected = Night.new(schedule.for_night(number))
-  while not expected.is_over() {
-    key = keys[rng.below(keys.size)]
-    if action_of(key, app) is some(action) {
-      expected.act(action) catch _ {}
-    }
+// A slow model of the night, which keeps each action and the pile that was picked for it. It undoes
+// a change by playing the night again without it.
+type Model { number: u32, night: Night, done: List<(Action, Column)> = [] }
 
-    app.press(key)
-    expect (key, app.night) == (key, expected)
+fn Model.new(number: u32) -> Model {
+  Model { number, night: Night.new(schedule.for_night(number)) }
+}
+
+fn Model.act(edit self, action: Action, cursor: Column) {
+  @night.act(action) catch _ { return }
+  @done.push((action, cursor))
+}
+
+// Returns the pile to pick, or none if there's nothing to undo.
+fn Model.undo(edit self) -> Column? {
+  (last, cursor) = try @done.last()
+  if last is not :tend(:lay(_, _) | :take_back(_) | :shift(_, _)) { return none }
+  _ = @done.pop()
+  @night = Night.new(schedule.for_night(@number))
+  for (action, _) in @done { @night.act(action) }
+  cursor
+}
+
+fn press_both(edit app: App, edit model: Model, key: Key) {
+  before = app
+  app.press(key)
+  if key == :char('u')
+      and before.pause is none
+      and not before.is_planning
+      and before.scene is :yard {
+    picked = model.undo()
+    expect app.cursor == (picked else before.cursor) and app.trip == before.trip
+    expect app.message
+      == if picked is none { :warning("Nothing to undo.") } else { :news("Undone.") }
+  } else if action_of(key, before) is some(action) {
+    model.act(action, before.cursor)
+  }
+
+  expect (key, app.night) == (key, model.night)
+}
+
+// The claims on `Night.act` only hold for the game if the keys change the night in no other way.
+test "all night, a key does its one action, undoes one or does nothing" (number: u32, seed: u32) {
+  var app = App.new(number), model = Model.new(number), rng = random.new(seed)
+  while not model.night.is_over() {
+    press_both(edit app, edit model, keys[rng.below(keys.size)])
 
     // The claims on `App.go` take this for granted.
     planned = app.trip.calls
-    expect planned.all(call => expected.calls_ahead().has(call))
+    expect planned.all(call => model.night.calls_ahead().has(call))
     expect Set.of(planned.map(call => call.script)).size == planned.size
   }
+}
+
+// With every key as likely as the next, she seldom stays at the fire long enough to undo much.
+test "in a long spell at the fire, u undoes each change in order" (seed: u32) {
+  fire_keys = "123x,.uu".chars.map(letter => Key.char(letter)) + [:left, :right]
+  var app = App.new(4), model = Model.new(4), rng = random.new(seed)
+  for _ in 0..8 {
+    for _ in 0..40 {
+      press_both(edit app, edit model, fire_keys[rng.below(fire_keys.size)])
+    }
+
+    for _ in 0..rng.below(20) { press_both(edit app, edit model, :char('u')) }
+    press_both(edit app, edit model, :char(' '))
+  }
+}
+
+test "there's no limit on how many changes can be undone" {
+  var app = App.new(4)
+  app.press(:char('3'))
+  for _ in 0..5000 {
+    app.press(:char('.'))
+    app.press(:char(','))
+  }
+
+  for _ in 0..10_001 { app.press(:char('u')) }
+  expect app.night == App.new(4).night and app.message == :news("Undone.")
 }
 
 // The nights that one of the other keys could lead to, from the lanes.

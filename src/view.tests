@@ -382,6 +382,7 @@ const all_keys: [Str] = [
   "2",
   "3",
   "x",
+  "u",
   ",",
   ".",
   "w",

@@ -1,6 +1,6 @@
 // Types into the built program, PROGRAM, on a terminal of its own, and checks what it draws.
-// It plans a trip and sets out, and then waits out the night. Whole screens are tested with a
-// ui.Session, in src/view.tests.
+// It undoes a long run of changes, plans a trip and sets out, and then waits out the night. Whole
+// screens are tested with a ui.Session, in src/view.tests.
 import exec
 import net
 import settings
@@ -33,6 +33,11 @@ fn main() {
   wait_for(terminal, edit screen, "20:00")
   terminal.add(" ".bytes)
   wait_for(terminal, edit screen, "20:05")
+  terminal.add("3{".,".repeat(500)}2".bytes)
+  wait_for(terminal, edit screen, "Simmers 15 turns")
+  terminal.add("u".repeat(1003).bytes)
+  wait_for(terminal, edit screen, "Nothing to undo.")
+  wait_for(terminal, edit screen, "Simmers 11 turns")
   terminal.add("p\r".bytes)
   wait_for(terminal, edit screen, "done ")
   terminal.add("g".bytes)
