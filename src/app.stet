@@ -1,4 +1,6 @@
 // The state of the interface, and what each key does. Nothing here draws.
+part app_spec
+
 import extra/tui { Key }
 import ./hearth
 import ./night { Action, Chore, Night }
@@ -41,10 +43,36 @@ const first_advice = "\"Lay a log, and husks on top of it,\" says Grandmother, \
 const undone = Message.news("Undone.")
 
 pub fn App.new(night_number: u32) -> App {
+  claim result.history.is_empty()
+
   App { night_number, night: Night.new(schedule.for_night(night_number)) }
 }
 
 pub fn App.press(edit self, key: Key) {
+  spec before = old self
+
+  // Each change is remembered until it's undone or a turn is spent, and nothing else is.
+  claim if key != :char('u') and not before.night.is_over() { is_remembered(before, self) }
+
+  // At the fire, u undoes the last of them. Anywhere else, it's only a key to end a pause.
+  claim if key == :char('u') {
+    if is_at_fire(before) {
+      is_undone(before, self)
+    } else if not before.has_quit {
+      self == App { ..before, pause: none }
+    }
+  }
+
+  // It never changes the trip, spends or regains a turn, makes or loses fuel, or reaches the fire
+  // when she's away.
+  claim if key == :char('u') { @trip == before.trip }
+  claim if key == :char('u') and is_history_safe(before) {
+    night.is_restacked(before.night, @night) and (@night.is_at_home() or @night == before.night)
+  }
+
+  // That holds all night, since the history starts empty and every key keeps it safe.
+  claim if is_history_safe(before) { is_history_safe(self) }
+
   match @pause.take() {
     some(:help) => if key == :char('q') { @ask_to_quit() }
     some(:asking_to_quit) => @has_quit = key == :char('y')

@@ -1,5 +1,5 @@
 // One night's state, and the rules for all that the player can do in it. Every change goes through
-// `Night.act`.
+// `Night.act`, and undoing only goes back to a night that it left behind.
 import ./clock { Turn }
 import ./hearth { Hearth }
 import ./schedule { Call }
@@ -137,6 +137,17 @@ spec fn heat_in_yard(night: Night) -> Int {
     + night.woodpile.count(:log) * stack.heat_left_in(:unlit(:log, 0))
 }
 
+// Whether two nights differ only in how the same fuel is laid out in the yard.
+pub spec fn is_restacked(before: Night, after: Night) -> Bool {
+  (after.turn, after.spot, after.cooked, after.scorched)
+      == (before.turn, before.spot, before.cooked, before.scorched)
+    and after.calls == before.calls
+    and after.visits == before.visits
+    and after.hearth.water == before.hearth.water
+    and heat_in_yard(after) == heat_in_yard(before)
+    and every fuel: Fuel { fuel_in_yard(after, fuel) == fuel_in_yard(before, fuel) }
+}
+
 pub fn Night.act(edit self, action: Action) {
   // The exception is a woodpile with 2^56 pieces of one fuel.
   claim never panics except [Woodpile.add]
@@ -210,8 +221,9 @@ pub fn Night.act(edit self, action: Action) {
     every fuel: Fuel { fuel_in_yard(self, fuel) == fuel_in_yard(old self, fuel) }
   }
 
-  // It leaves the water alone, too.
+  // It leaves the water alone, too, and all the rest of the night.
   claim if not takes_a_turn(action) { @hearth.water == old @hearth.water }
+  claim if not takes_a_turn(action) { is_restacked(old self, self) }
 
   // A piece is laid cold, only an unlit one is taken back, and the tongs change neither a piece's
   // warmth nor its turns left. No other piece is touched.
