@@ -13,7 +13,7 @@ It needs a terminal of at least 80 by 24. Time only passes when you spend a turn
 
 | Where | Keys |
 |-|-|
-| At the fire | `←` `→` pick a pile. `1` `2` `3` lay straw, husks or a log, and `x` takes one back. `,` `.` move the top piece with the tongs. `↑` `↓` look ahead. `w` tops up the water, and `e` fetches an ember for a dead fire. |
+| At the fire | `←` `→` pick a pile. `1` `2` `3` lay straw, husks or a log, and `x` takes one back. `,` `.` move the top piece with the tongs. `u` undoes those changes, one at a time, back to the last turn that you spent. `↑` `↓` look ahead. `w` tops up the water, and `e` fetches an ember for a dead fire. |
 | In the lanes | The arrows walk, and `h` takes a step toward home. `Enter` helps or listens, and a digit picks another call at the same place. |
 | On the trip page | `↑` `↓` pick a call. `Enter` adds it to the end of the trip, or removes it. `p` or `Tab` goes back. |
 | Anywhere, until dawn | `Tab` switches between the fire and the lanes. `p` opens the trip page, and `g` spends a turn on the trip, or on a step toward home if no call is left to do. `Space` waits, `?` explains and `q` quits. |
@@ -67,6 +67,16 @@ Trips:
   due, or is due when it was before, or is still skipped. She's due home when she was before. This
   takes it that the trip has only this night's calls, each once, which is only tested.
 
+Undoing:
+- If she lays, takes back or moves a piece and then presses `u`, the night and the picked pile are
+  exactly as they were before.
+- At the fire, each `u` goes back one more change, however many there are, and with none left it
+  changes only the message. Spending a turn leaves none. No other key adds or forgets one.
+- `u` never changes the trip, the time, where she is, the water, the cakes or the record. It never
+  loses or makes an unlit piece, leaves the yard with just as much heat to give, and can't touch the
+  fire while she's away.
+- In the lanes, on the trip page and in the morning, `u` changes nothing.
+
 The morning:
 - The log of visits gains an entry just when she helps or listens, with the true time and place.
 - The record has one entry for each errand or story in that log, and no other. The entry holds her
@@ -74,9 +84,10 @@ The morning:
 - Six scorching turns burn the cakes. Otherwise they're cooked through from 108 simmering turns,
   hard at the heart from 90, half cooked from 54, and raw below that.
 
-These proofs are about one action or one turn. They stop short of the screen, and of the keys that
-they don't name. No action can panic, short of a woodpile of 2^56 pieces. The other proofs, including
-those about trips, say nothing of a call that panics. Any index or sum that the compiler can't prove safe is checked as the game runs.
+Apart from those about undoing, these proofs are about one action or one turn. They stop short of
+the screen, and of the keys that they don't name. No action can panic, short of a woodpile of 2^56
+pieces. The other proofs, including those about trips and undoing, say nothing of a call that panics.
+Any index or sum that the compiler can't prove safe is checked as the game runs.
 
 ## What's only tested
 - That each key does its one action, and changes the night in no other way, and never unseen.
@@ -86,7 +97,9 @@ those about trips, say nothing of a call that panics. Any index or sum that the 
 - That a whole trip comes true as it's shown on the page and in the trip line, if she presses only
   `g`. Also the turns that she'd wait, the order of the lists, that ties between walks go as for `h`,
   and that one of the other keys could have done what `g` does.
-- The fire, the woodpile and the counts that a night begins with.
+- What `u` says, and that undoing ends a look ahead.
+- The fire, the woodpile and the counts that a night begins with, and that `n` and `r` begin one with
+  nothing to undo.
 - Where the map's lanes and places are, and the hours of the calls.
 - Which reason a refusal gives.
 - That every night can be won. A scripted player answers each call, at each time that it can open,
@@ -95,5 +108,5 @@ those about trips, say nothing of a call that panics. Any index or sum that the 
 ## The code
 In src/, the rules are in stack (the fire), hearth (the pot and the forecast), night (the player's
 actions), trip, village, schedule and morning. trip_spec and trip_proofs hold the terms and the lemmas
-for trip's claims. The errands and stories are in scripts. app turns keys into actions, and the files
-whose names end in view draw the screen.
+for trip's claims. The errands and stories are in scripts. app turns keys into actions and undoes them,
+and app_spec holds the terms for its claims. The files whose names end in view draw the screen.
