@@ -28,6 +28,10 @@ build the fire to fit it. Then press `g` until you're home.
     Trip 17 turns, home 21:25: 3 to spare
 
 ## What's proved
+These proofs cover the game's rules. That the screen shows them truly, and that each key does the
+right action just once, is only tested. The rules about undoing, and that planning doesn't change the
+night, are proved of the keys themselves.
+
 The fire and the pot:
 - In each turn, a piece catches exactly when the heat from its neighbors, added to what it has
   gathered without going cold, reaches what it needs: 2 for straw, 6 for husks and 20 for a log.
@@ -59,19 +63,21 @@ Trips:
   last step couldn't be taken before it closes, and the trip's turns are counted until dawn.
 - A call is added at the end, and is refused just when it would be too late. Removing one leaves the
   rest in order. Dropping those that are finished or closed changes none of the trip's times.
-- If nobody touches the hearth, the spare, lost and scorching turns worked out for a trip of some
-  length are exact, and so are the verdicts "enough for the night" and "burnt!".
+- Given how many turns she'll be away, the spare, lost and scorching turns are exact if nobody
+  touches the hearth. So are the verdicts "enough for the night" and "burnt!".
 - `p` doesn't change the night, and nor does any key on the trip page but `Space` and `g`.
-- `g` spends exactly one turn and doesn't tend the hearth, unless she's home with no call left to
-  do, and then it leaves the night as it is. Afterward, each call is either finished just when it was
-  due, or is due when it was before, or is still skipped. She's due home when she was before. This
-  takes it that the trip has only this night's calls, each once, which is only tested.
+- Going on with the trip spends exactly one turn, and doesn't tend the hearth. If she's home with no
+  call left to do, it leaves the night as it is.
+- Going on keeps to the trip's times. Each call is finished just when it was due, or is still due
+  then, or is still skipped, and she's due home when she was before.
+- Those last two rules rest on three things that are only tested: that `g` goes on just once, that
+  the trip keeps its remaining calls afterward, and that it holds only this night's calls, each once.
 
 Undoing:
 - If she lays, takes back or moves a piece and then presses `u`, the night and the picked pile are
   exactly as they were before.
-- At the fire, each `u` goes back one more change, however many there are, and with none left it
-  changes only the message. Spending a turn leaves none. No other key adds or forgets one.
+- At the fire, each `u` goes back one more change, however many there are. With none left, it changes
+  only the message. Spending a turn leaves nothing to undo, and no other key loses a change.
 - `u` never changes the trip, the time, where she is, the water, the cakes or the record. It never
   loses or makes an unlit piece, leaves the yard with just as much heat to give, and can't touch the
   fire while she's away.
@@ -84,10 +90,10 @@ The morning:
 - Six scorching turns burn the cakes. Otherwise they're cooked through from 108 simmering turns,
   hard at the heart from 90, half cooked from 54, and raw below that.
 
-Apart from those about undoing, these proofs are about one action or one turn. They stop short of
-the screen, and of the keys that they don't name. No action can panic, short of a woodpile of 2^56
-pieces. The other proofs, including those about trips and undoing, say nothing of a call that panics.
-Any index or sum that the compiler can't prove safe is checked as the game runs.
+Waiting, walking, visiting and tending the hearth can't panic (stop with an internal error), short of
+a woodpile of 2^56 pieces. That isn't proved of planning, finding the trip's next move, undoing or
+drawing, and the rules above say nothing of a key that panics. Any index or sum that the compiler
+can't prove safe is checked as the game runs.
 
 ## What's only tested
 - That each key does its one action, and changes the night in no other way, and never unseen.
