@@ -40,3 +40,42 @@ These were seen, and no rule forbids them. Each starts night 4 with the help clo
 - What README.md calls proved, against the claims. In a scratch copy, `g` was made to take two turns
   and to empty the trip, and the claims about the keys and about going were all still proved. So
   those parts of `g`'s rule are only tested.
+
+## 2027-01-07, at 5062dfe
+No new bug. This review looked where the one above didn't: at the messages, the colors, the pictures,
+the help's advice and odd terminals. The code hasn't changed, and the bug above is still there.
+
+### For the owner to decide
+These were seen, and no rule forbids them. Each starts night 4 with the help closed.
+- **A trip can doom the cakes without saying "burnt!".** Press `3` `2` `→` `3` `2` `→` `3` `2` `→`
+  `3` `2` `1` `→` `3` `2` `2`, wait three times, and add the Kitchen Gods and then the ferry. The line
+  is "Trip 26 turns, home 22:25: loses 9, scorches 5". After `g` 26 times she's home at "Scorched
+  5/6", with a dry pot over a burning log, and nothing can save the cakes. Even `w` makes it 6/6,
+  since the water only goes in as its turn ends, and the morning says "Burnt to the pot". The line is
+  true of the trip's own turns, but a player would take it that she can get back in time. The help
+  doesn't say that topping up comes too late for its own turn.
+- **"0 to spare" is green on the trip line, though it can cost her the fire.** Press `3` `2` `→` `3`
+  `2`, wait three times, add the couplet, and press `g` 17 times. The fire is out when she gets home.
+  An ember and straw lose two more turns, of the 12 that a night can spare. NOTES.md names this gap.
+  The top rows say "Hurry!" at 3 or fewer to spare, but only once she has left.
+- **A refusal stays on the screen when the pick moves, and then seems to be about the new pick.**
+  After `3` `2` `3` `3` `→`, it says "There's no room for more there" with an empty pile picked. After
+  `p` `↓` `Enter` `↓` `Enter` `↑` `↑` `Enter` `↓`, it says "That call would close before you could
+  finish it." with a call picked that's "done 21:00". Whoever fixes the bug above might look at these.
+
+### What was tried
+- The built game, on a terminal, against a new model: 85 whole nights and about 51,000 keys, from
+  random to careful. After each key, it compared the message and its color, each bar of the heat
+  chart, the way home, the pot's water and steam, the pieces, the map's marks, the choices at a place,
+  the "+6 more", and the colors of the warnings and of calls that are too late. At dawn it compared
+  the record's wording and colors. All agreed, and all 50 lines of the errands and stories came up.
+- None of those nights boiled dry or had three choices at one place, so those were played on purpose
+  against the same model, as was looking as far ahead as it goes.
+- The advice. Grandmother's pattern across the whole yard simmers for 30 turns, and an ember with
+  straw restarts a dead fire, as the help says.
+- Ctrl-Z, with `bg`, a resize and `fg`, and again at the question about quitting. The night and its
+  undoing were kept. Ctrl-C in the morning printed the record, and put the terminal back.
+- `NO_COLOR`, `TERM` as linux, vt100 and dumb, and `LANG=C`. The keypad's Enter, the other code for an
+  arrow, Delete, Esc, F1, control keys, capitals and a Vietnamese letter. Bad command lines.
+- Long sessions. After 300 nights in a row it held 3 MB, and when idle it used under 1% of a core.
+  Keys slow as changes pile up to be undone, but took only about 6 ms each at 50,000.
