@@ -290,6 +290,41 @@ test "dawn cuts a trip short, g does nothing in the morning, and the next night 
   expect line_in(app.typed(each("r", "n"))) == "" and app.trip.calls.is_empty()
 }
 
+test "a trip says burnt! if even topping up at once would be the sixth scorching turn" {
+  var app = planned(drying_fire + "   ", [:stove, :boat])
+  expect line_in(app.typed("")) == "Trip 26 turns, home 22:25: loses 9, scorches 5, burnt!"
+  halfway = app.typed("g".repeat(13))
+  expect line_in(halfway) == "Trip 13 turns, home 22:25: loses 9, scorches 5, burnt!"
+  expect app.typed("g".repeat(13)).contains("Scorched 5/6") and app.night.is_at_home()
+  expect app.typed("w").contains("Scorched 6/6")
+}
+
+test "it doesn't say burnt! if topping up is only the fifth" {
+  var app = planned(drying_fire + "  ", [:stove, :boat])
+  expect line_in(app.typed("")) == "Trip 26 turns, home 22:20: loses 8, scorches 4"
+  expect app.typed("g".repeat(26) + "w").contains("Scorched 5/6")
+}
+
+// This one boils the pot dry too, but goes out sooner.
+const brief_drying_fire = "32" + (right + "22").repeat(2) + (right + "32").repeat(2)
+
+test "it doesn't say burnt! if the fire is out after five scorching turns" {
+  var app = planned(brief_drying_fire + "   ", [:stove, :boat])
+  expect line_in(app.typed("")) == "Trip 26 turns, home 22:25: loses 9, scorches 5"
+  expect app.typed("g".repeat(26) + "w").contains("Scorched 5/6")
+}
+
+// Once the first fire has died, an ember lights one that boils the pot dry.
+const late_drying_fire =
+  left + left + "e1" + (right + "22").repeat(2) + (right + "32").repeat(2) + "1"
+
+test "it doesn't say burnt! if dawn comes after five scorching turns" {
+  var app = planned(" ".repeat(97) + late_drying_fire + "   ", [:melon])
+  expect line_in(app.typed("")) == "Trip 19 turns, home 06:00: loses 7, scorches 5"
+  expect app.typed("g".repeat(19)).contains("Wet rice in a leaf")
+  expect app.night.hearth.pot() is :scorching
+}
+
 // Returns the number that follows some words in the trip line, or 0 if they aren't there.
 fn number_after(line: Str, words: Str) -> Int {
   rest = line.cut_text(words).1 else return 0

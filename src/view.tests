@@ -316,6 +316,7 @@ test "the help explains trips and burning, and ends above its keys" {
   rows = screen_after("?").lines()
   help = rows.map(row => row.trim()).join(" ")
   expect help.contains("six scorching turns burn the cakes") and morning.turns_to_burn == 6
+  expect help.contains("Topping up takes a turn, which can still scorch.")
   expect help.contains("Press p to pick calls") and help.contains("g takes one turn of the trip.")
   expect rows[22].is_blank() and rows[23].trim() == "Any key go to the pot  ? brings this page back"
 }
