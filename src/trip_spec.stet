@@ -1,4 +1,5 @@
-// The terms that the claims about trips use. They give a trip's rules again, a step at a time.
+// The terms that the claims about trips use, which give a trip's rules again, a step at a time. The
+// last claim here takes a whole trip to state.
 part of trip
 
 // A Position with no limit on its turn.
@@ -100,4 +101,28 @@ spec fn simmers_for(fire: Hearth, turns: Int) -> Bool {
 
 spec fn still_ahead(tonight: Night, calls: [Call]) -> [Call] {
   calls.filter(call => tonight.turn < call.closes and steps_to_take(tonight, call).size > 0)
+}
+
+// If she leaves the hearth alone until she's home, and then tops up at once unless it's dawn, the
+// cakes are burnt just when the outlook said.
+pub fn is_burning_foretold(start: Night, actions: [Action]) -> Bool {
+  claim result
+
+  var tonight = start
+  for index, action in actions {
+    invariant tonight.turn == start.turn + index
+    invariant tonight.hearth == hearth.left_alone(start.hearth, index)
+    invariant tonight.scorched
+      == start.scorched + hearth.count_left_alone(start.hearth, :scorching, index)
+
+    if action is :tend(_) { return true }
+    tonight.act(action) catch _ { return true }
+  }
+
+  if not tonight.is_over() {
+    if not tonight.is_at_home() { return true }
+    tonight.act(:tend(:top_up)) catch _ {}  // The pot may be full already.
+  }
+
+  outlook(start, actions.size).is_burnt == (morning.cakes_of(tonight) is :burnt)
 }

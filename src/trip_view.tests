@@ -363,7 +363,11 @@ fn expect_trip_to_come_true(edit app: App) {
   expect line.contains("out at dawn:") == (end.is_over() and not end.is_at_home())
   expect number_after(line, "loses ") == turns - (end.cooked - start.cooked)
   expect number_after(line, "scorches ") == end.scorched - start.scorched
-  expect line.contains("burnt!") == (end.scorched >= 6)
+
+  // She tops up as soon as she's home. At dawn, w does nothing.
+  var topped_up = App { ..app, is_planning: false }
+  topped_up.press(:char('w'))
+  expect line.contains("burnt!") == (topped_up.night.scorched >= 6)
 
   var skipped = 0
   for call in calls {
@@ -404,6 +408,20 @@ test "if she presses only g, all that the screen says comes true" (number: u32, 
 test "a trip comes true as dawn draws near, with a fire or without" {
   waits = " ".repeat(each(96..=102) - 3)
   var app = planned(waits + each("   ", second_fire), [:melon])
+  expect app.trip.calls.size == 1
+  expect_trip_to_come_true(edit app)
+}
+
+// Nor does it often end a trip within a turn of burning the cakes.
+test "a trip comes true as the pot boils dry, however much of that is before she sets out" {
+  fire = each(drying_fire, brief_drying_fire)
+  var app = planned(fire + " ".repeat(each(0..=32)), each([Script.stove, :boat][..], [:leaves]))
+  expect_trip_to_come_true(edit app)
+}
+
+test "a trip comes true as the pot boils dry close to dawn" {
+  waits = " ".repeat(each(95..=98)) + late_drying_fire + " ".repeat(each(1..=4))
+  var app = planned(waits, [:melon])
   expect app.trip.calls.size == 1
   expect_trip_to_come_true(edit app)
 }
