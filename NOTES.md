@@ -21,6 +21,8 @@
 10. If I change the stack and press `u` straight away, the night is exactly as it was before the
     change.
 11. `u` never spends a turn, and never changes which calls are in my trip.
+12. If I press only `g` to the trip's end, and then top up at once unless it's dawn, the cakes are
+    burnt by then just when the trip line said "burnt!".
 
 ## Other rules
 - A night is 120 turns of five minutes, from 20:00 to 06:00. It isn't saved.
@@ -35,6 +37,7 @@
 - A piece is laid cold, even if it was warm when it was taken back. The tongs move a piece with its
   warmth or its turns left. Nothing that's alight can go back on the woodpile.
 - Stacking is free. Topping up and fetching an ember each take a turn, and take effect as it ends.
+  So the turn spent topping up can still scorch.
 - An ember can only be fetched when nothing is alight. It gives 2 heat for 3 turns.
 - The cakes are cooked through at 108 simmering turns, hard at the heart from 90, half cooked from
   54, and otherwise raw. Six scorching turns in the night burn them, whatever else happened.
@@ -65,8 +68,9 @@ Trips:
 - The trip line shows while the trip has a call. The spare is the forecast less the trip's turns, or
   "enough for the night" if the simmer lasts until dawn. If the forecast is shorter than the trip,
   "loses" counts the trip's turns that won't simmer, and the simmer may resume meanwhile.
-- The line then adds the trip's scorching turns, "burnt!" if the night's total would be six or more,
-  and the number of calls that are too late. It says "burnt!" even if the cakes are burnt already.
+- The line then adds the trip's own scorching turns, any "burnt!", and the number of calls that are
+  too late. It says "burnt!" if the night's total would be six or more, even if it is already, or if
+  the trip would end before dawn with the total at five and the pot scorching.
 - A trip that dawn would cut short is counted only until then, on the page too, and says "out at
   dawn". One that ends just at dawn says "home 06:00".
 - `g` spends one turn on the trip's next walk, wait or step, or else on a step toward home. At home

@@ -15,7 +15,7 @@ fn sections() -> List<(Text, Text)> {
     ),
     (
       "The pot",
-      "It simmers while the whole fire gives {hearth.min_simmer_heat} to {hearth.max_simmer_heat} heat, and a full pot lasts {hearth.full_pot} turns. The cakes need {night.turns_to_cook} simmering turns of the night's {clock.dawn}. Boiling over doesn't count. A dry pot scorches, and six scorching turns burn the cakes. The forecast and its chart are exact, until you touch something.",
+      "It simmers while the whole fire gives {hearth.min_simmer_heat} to {hearth.max_simmer_heat} heat, and a full pot lasts {hearth.full_pot} turns. The cakes need {night.turns_to_cook} simmering turns of the night's {clock.dawn}. Boiling over doesn't count. A dry pot scorches, and six scorching turns burn the cakes. Topping up takes a turn, which can still scorch. The forecast and its chart are exact, until you touch something.",
     ),
     (
       "The lanes",
@@ -30,7 +30,7 @@ fn sections() -> List<(Text, Text)> {
 
 pub fn draw(edit frame: Frame) {
   put_centered(edit frame, 40, 0, "~ Keep the Pot Boiling ~", :flame)
-  var row = put_paragraph(edit frame, 1, 2, opening, :husks)
+  var row = put_paragraph(edit frame, 1, 1, opening, :husks)
   for (title, text) in sections() {
     // A title has no row of its own, so that the help fits on one page.
     top = row + 1

@@ -96,7 +96,7 @@ pub fn next_action(tonight: Night, calls: [Call]) -> Action? {
 
 pub type Simmer = lasts_the_night | spare(Size) | loses(Size)
 
-// What the pot does while she's away.
+// What the pot does while she's away, and whether she'll be too late to save the cakes.
 pub data Outlook { simmer: Simmer, scorches: Size, is_burnt: Bool }
 
 pub fn outlook(tonight: Night, turns: Size) -> Outlook {
@@ -116,7 +116,10 @@ pub fn outlook(tonight: Night, turns: Size) -> Outlook {
   }
 
   claim result.scorches == hearth.count_left_alone(fire, :scorching, turns)
-  claim result.is_burnt == (tonight.scorched + result.scorches >= 6)
+  spec total = tonight.scorched + hearth.count_left_alone(fire, :scorching, turns)
+  spec comes_home_to_scorching =
+    tonight.turn + turns < 120 and hearth.left_alone(fire, turns).pot() is :scorching
+  claim result.is_burnt == (total >= 6 or (total == 5 and comes_home_to_scorching))
 
   forecast = tonight.hearth.forecast().turns
   simmer: Simmer = if tonight.simmers_until_dawn() {
@@ -127,8 +130,14 @@ pub fn outlook(tonight: Night, turns: Size) -> Outlook {
     :loses(turns - tonight.hearth.turns_spent(:simmering, turns))
   }
 
-  scorches = tonight.hearth.turns_spent(:scorching, turns)
-  Outlook { simmer, scorches, is_burnt: tonight.scorched + scorches >= morning.turns_to_burn }
+  // Even if she tops up as soon as she's home, the water only goes in as that turn ends.
+  untended = if tonight.turn + turns < clock.dawn { turns + 1 } else { turns }
+  scorched = tonight.scorched + tonight.hearth.turns_spent(:scorching, untended)
+  Outlook {
+    simmer,
+    scorches: tonight.hearth.turns_spent(:scorching, turns),
+    is_burnt: scorched >= morning.turns_to_burn,
+  }
 }
 
 // The calls that she means to answer, in order.

@@ -415,13 +415,14 @@ test "a trip comes true as dawn draws near, with a fire or without" {
 // Nor does it often end a trip within a turn of burning the cakes.
 test "a trip comes true as the pot boils dry, however much of that is before she sets out" {
   fire = each(drying_fire, brief_drying_fire)
-  var app = planned(fire + " ".repeat(each(0..=32)), each([Script.stove, :boat][..], [:leaves]))
+  var app = planned(fire, each([Script.stove, :boat][..], [:leaves]))
+  _ = app.typed(" ".repeat(each(0..=32)))
   expect_trip_to_come_true(edit app)
 }
 
 test "a trip comes true as the pot boils dry close to dawn" {
-  waits = " ".repeat(each(95..=98)) + late_drying_fire + " ".repeat(each(1..=4))
-  var app = planned(waits, [:melon])
+  var app = planned(" ".repeat(each(95..=98)) + late_drying_fire, [:melon])
+  _ = app.typed(" ".repeat(each(1..=4)))
   expect app.trip.calls.size == 1
   expect_trip_to_come_true(edit app)
 }
