@@ -1,6 +1,7 @@
 // Trips as the player sees them. Most of these are the ticket's cases, which are all on night 4.
 import random
 import extra/term_ui as ui
+import ./inks { ink_of }
 import ./night { Night }
 import ./scripts { Script }
 import ./view
@@ -163,6 +164,16 @@ test "a trip that's as long as the forecast has 0 to spare, and a longer one los
   var app = planned(first_fire, [:couplet])
   expect line_in(app.typed("   ")) == "Trip 17 turns, home 21:40: 0 to spare"
   expect line_in(app.typed(" ")) == "Trip 17 turns, home 21:45: loses 1"
+}
+
+test "0 to 3 to spare has the color of Hurry!, and 4 is green" {
+  var app = planned(first_fire, [:couplet])
+  expect ink_of(app, "3 to spare") == :flame
+  _ = app.typed("   ")
+  expect ink_of(app, "0 to spare") == :flame
+  _ = app.typed("g".repeat(14))
+  expect ink_of(app, "Hurry!") == :flame
+  expect ink_of(planned("323", [:couplet]), "4 to spare") == :good
 }
 
 test "the trip line adds up two calls, and counts those that are skipped" {
