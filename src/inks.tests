@@ -4,11 +4,12 @@ import ./app { App }
 import ./paint { Ink }
 import ./view
 
-// Returns the ink that these words are first drawn in, or none if they aren't shown in just one.
+// Returns the ink of these words where they're lowest on the screen, or none if they aren't shown
+// in a single ink.
 pub fn ink_of(app: App, words: Str) -> Ink? {
   var shown = copy app, session = ui.Session.new((80, 24))
   frame = session.render((edit provider) => with ui.View = edit provider { view.show(edit shown) })
   runs = frame.runs().join([])
-  run = try runs.first_where(other => other.text.contains(words))
+  run = try runs.last_where(other => other.text.contains(words))
   Ink.all.first_where(ink => run.style.color == :numbered(ink.number))
 }

@@ -438,6 +438,28 @@ test "a trip comes true as the pot boils dry close to dawn" {
   expect_trip_to_come_true(edit app)
 }
 
+// The top rows judge the same simmer once she has left, and the trip line mustn't be more hopeful.
+test "the trip line is green just when the trip will need no hurry" {
+  (start, script) = each(
+    (first_fire, Script.couplet),
+    ("32" + (right + "32").repeat(4), Script.boat),
+    (" ".repeat(93) + second_fire, Script.melon),
+    (" ".repeat(97) + second_fire, Script.melon),
+  )
+  var app = planned(start, [script])
+  line = line_in(app.typed(" ".repeat(each(0..=12))))
+  verdict = line.cut_text(": ").1?.cut(',').0 else panic("no verdict")
+  ink = ink_of(app, verdict)
+
+  var hurry: Ink? = none
+  for _ in 0..number_after(line, "Trip ") {
+    app.press(:char('g'))
+    hurry = ink_of(app, "Hurry!") else hurry
+  }
+
+  expect (line, ink) == (line, if verdict.contains("loses") { :danger } else { hurry else :good })
+}
+
 // Returns the first row of each call in the list beside the scene, with single spaces.
 fn list_in(screen: Str) -> List<Text> {
   rows = screen.lines()[..18].map(row => row.pad_end(80).char_list()[50..].map(c => "{c}").join(""))
