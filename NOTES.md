@@ -68,6 +68,8 @@ Trips:
 - The trip line shows while the trip has a call. The spare is the forecast less the trip's turns, or
   "enough for the night" if the simmer lasts until dawn. If the forecast is shorter than the trip,
   "loses" counts the trip's turns that won't simmer, and the simmer may resume meanwhile.
+- On the trip line, 0 to 3 to spare has the color of "Hurry!" in the top rows. 4 or more, and "enough
+  for the night", are green.
 - The line then adds the trip's own scorching turns, any "burnt!", and the number of calls that are
   too late. It says "burnt!" if the night's total would be six or more, even if it is already, or if
   the trip would end before dawn with the total at five and the pot scorching.

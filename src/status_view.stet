@@ -12,7 +12,7 @@ const chart_turns = hearth.full_pot + 4
 const chart_bars: [Str; 7] = ["▁", "▂", "▃", "▄", "▅", "▆", "▇"]
 
 // New fuel takes a while to catch, so she should be home a little before the simmer stops.
-const turns_to_rebuild = 3
+pub const turns_to_rebuild = 3
 
 table pot_ink(pot: Pot) -> Ink {
   :too_cool     => :cold

@@ -5,6 +5,7 @@ import ./calls_view
 import ./clock
 import ./paint { Ink, put }
 import ./schedule { Call }
+import ./status_view
 import ./trip { Leg, Timetable }
 
 const heading_row = 3
@@ -77,7 +78,10 @@ pub fn draw_line(edit frame: Frame, app: App) {
   outlook = trip.outlook(app.night, plan.turns)
   match outlook.simmer {
     :lasts_the_night => paint.add(edit frame, "enough for the night", :good)
-    :spare(turns) => paint.add(edit frame, "{turns} to spare", :good)
+    :spare(turns) => {
+      ink: Ink = if turns > status_view.turns_to_rebuild { :good } else { :flame }
+      paint.add(edit frame, "{turns} to spare", ink)
+    }
     :loses(turns) => paint.add(edit frame, "loses {turns}", :danger)
   }
 
