@@ -609,3 +609,46 @@ test "the keys under the fire include u" {
   expect screen_after("").lines()[22].trim()
     == "←→ pick a pile  1 2 3 lay fuel  x take back  , . tongs  ↑↓ look ahead  u undo"
 }
+
+// Replies, and how long they stay.
+
+const no_call_left = "You're home, with no call left to do."
+
+// Types these keys, and returns the message.
+fn message_after(edit app: App, keys: Str) -> Text {
+  render(edit app, keys).lines()[19..21].map(row => row.trim()).join(" ").trim()
+}
+
+test "having no call left to do is no longer said once she goes to plan one" {
+  var app = App.new(4)
+  expect message_after(edit app, "g") == no_call_left
+  for keys in ["p", "\r", "p32"] { expect message_after(edit app, keys) == "" }
+}
+
+test "advice and a story's line stay as she moves the pick, plans and switches screens" {
+  var app = App.new(4)
+  advice = message_after(edit app, "")
+  expect advice.contains("says Grandmother")
+  expect message_after(edit app, right + "p\r\t") == advice
+  line = message_after(edit app, "ggggg")
+  expect line.starts_with("The old scholar's hands are too cold")
+  for key in ["\t", "\t", "p", down, "p"] { expect message_after(edit app, key) == line }
+}
+
+test "a refusal at the fire stays through a look ahead and the help, until the pick moves" {
+  var app = App.new(4)
+  for keys in ["3233", up, down, "? "] {
+    expect message_after(edit app, keys) == "There's no room for more there, under the pot."
+  }
+
+  expect message_after(edit app, right) == ""
+}
+
+test "a refusal on the trip page stays until the pick moves" {
+  var app = App.new(4)
+  for keys in ["p" + down + "\r" + down + "\r" + up + up + "\r", up] {
+    expect message_after(edit app, keys) == "That call would close before you could finish it."
+  }
+
+  expect message_after(edit app, down) == ""
+}
