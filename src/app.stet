@@ -15,8 +15,9 @@ pub type Scene = yard | lanes
 // What the next key answers, before the night goes on.
 pub type Pause = help | asking_to_quit
 
-// What the last key led to.
-pub type Message = news(Text) | warning(Text)
+// What a key led to. News stays until another message takes its place. A reply is only about what
+// was in front of her at the time, and a warning is a reply that's shown in red.
+pub type Message = news(Text) | reply(Text) | warning(Text)
 
 // How things stood just before a change to the stack.
 pub data Snapshot { night: Night, cursor: Column }
@@ -31,7 +32,7 @@ pub data App {
   pause: Pause? = none,
   cursor: Column = 2,
   turns_ahead: hearth.Water = 0,  // How far into the fire's future the player is looking.
-  message: Message = :news(first_advice),
+  message: Message? = :news(first_advice),
   has_quit: Bool = false,
 
   // One for each change that she can undo. They're shared, since every event copies the app.
@@ -39,8 +40,6 @@ pub data App {
 }
 
 const first_advice = "\"Lay a log, and husks on top of it,\" says Grandmother, \"then the same again beside it. Each lights the next.\" She goes in to sleep."
-
-const undone = Message.news("Undone.")
 
 pub fn App.new(night_number: u32) -> App {
   claim result.history.is_empty()
@@ -72,6 +71,10 @@ pub fn App.press(edit self, key: Key) {
 
   // That holds all night, since the history starts empty and every key keeps it safe.
   claim if is_history_safe(before) { is_history_safe(self) }
+
+  // A reply is never left beside something that it wasn't about, and no message goes too soon.
+  claim if not before.night.is_over() { is_reply_in_place(before, key, self) }
+  claim if not before.night.is_over() { is_message_kept(before, self) }
 
   match @pause.take() {
     some(:help) => if key == :char('q') { @ask_to_quit() }
@@ -243,7 +246,7 @@ fn App.undo(edit self) {
   if @history.pop() is some(before) {
     (@night, @cursor) = (before.night, before.cursor)
     @turns_ahead = 0
-    @message = undone
+    @message = :reply("Undone.")
   } else {
     @message = :warning("Nothing to undo.")
   }
@@ -277,7 +280,7 @@ fn App.narrate(edit self, action: Action) {
 
 // Advice stays on the screen while she stacks or plans, but the reply to an earlier key doesn't.
 fn App.clear_reply(edit self) {
-  if @message is :warning(_) or @message == undone { @message = :news("") }
+  if @message is some(:reply(_) | :warning(_)) { @message = none }
 }
 
 fn line_just_played(tonight: Night, script: Script) -> Text {

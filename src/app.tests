@@ -105,7 +105,7 @@ fn press_both(edit app: App, edit model: Model, key: Key) {
     picked = model.undo()
     expect app.cursor == (picked else before.cursor) and app.trip == before.trip
     expect app.message
-      == if picked is none { :warning("Nothing to undo.") } else { :news("Undone.") }
+      == if picked is none { :warning("Nothing to undo.") } else { :reply("Undone.") }
   } else if action_of(key, before) is some(action) {
     model.act(action, before.cursor)
   }
@@ -149,7 +149,40 @@ test "there's no limit on how many changes can be undone" {
   }
 
   for _ in 0..10_001 { app.press(:char('u')) }
-  expect app.night == App.new(4).night and app.message == :news("Undone.")
+  expect app.night == App.new(4).night and app.message == :reply("Undone.")
+}
+
+fn text_of(app: App) -> Text {
+  match (app.message else return "") {
+    :news(text) | :reply(text) | :warning(text) => text
+  }
+}
+
+// The ticket's list of replies, by their words.
+fn is_reply(text: Str) -> Bool {
+  night.Refusal.all.any(refusal => refusal.message == text)
+    or text is "That call would close before you could finish it." | "Undone." | "Nothing to undo."
+      | "You're home, with no call left to do."
+}
+
+fn screen_name(app: App) -> Str {
+  if app.is_planning { "trip page" } else { app.scene.name }
+}
+
+test "all night, each message stays just as long as it should" (number: u32, seed: u32) {
+  var app = App.new(number), rng = random.new(seed)
+  while not app.night.is_over() {
+    (before, key) = (app, keys[rng.below(keys.size)])
+    app.press(key)
+
+    // With nothing on the screen, all that the key leaves there is its own message.
+    var alone = App { ..before, message: none }
+    alone.press(key)
+    is_unmoved = (app.night, app.trip, app.cursor, app.picked_row(), screen_name(app))
+      == (before.night, before.trip, before.cursor, before.picked_row(), screen_name(before))
+    stays = alone.message is none and (is_unmoved or not is_reply(text_of(before)))
+    expect (key, text_of(app)) == (key, text_of(if stays { before } else { alone }))
+  }
 }
 
 // The nights that one of the other keys could lead to, from the lanes.

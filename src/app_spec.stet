@@ -1,4 +1,5 @@
-// The terms that the claims about undoing use, and the one claim that takes two keys to state.
+// The terms that the claims about undoing and replies use, and the one claim that takes two keys to
+// state.
 part of app
 
 spec fn is_at_fire(app: App) -> Bool {
@@ -40,4 +41,35 @@ pub fn is_slip_undone(before: App, key: Key) -> Bool {
   if key == :char('u') or before.night.is_over() or not is_slip { return true }
   app.press(:char('u'))
   app.night == before.night and app.cursor == before.cursor
+}
+
+spec fn has_reply(app: App) -> Bool { app.message is some(:reply(_) | :warning(_)) }
+
+// Whether the time, the stack, the trip, a pick or the screen has changed.
+spec fn has_moved_on(before: App, after: App) -> Bool {
+  after.night.turn != before.night.turn
+    or after.night.hearth.stack != before.night.hearth.stack
+    or after.trip != before.trip
+    or after.cursor != before.cursor
+    or after.picked_row() != before.picked_row()
+    or (after.scene, after.is_planning) != (before.scene, before.is_planning)
+}
+
+// If a key moves on, the only reply that can follow is a true one about where that key has led.
+spec fn is_reply_in_place(before: App, key: Key, after: App) -> Bool {
+  if not has_reply(after) or not has_moved_on(before, after) { return true }
+  match key {
+    :char('u') => after.message == :reply("Undone.") and after.history.size < before.history.size
+    :char('g') => after.message == :reply("You're home, with no call left to do.")
+      and trip.is_over(after.night, after.trip.calls)
+    else => false
+  }
+}
+
+// Until a turn is spent, a message only gives way to a reply, unless it's a reply and she moves on.
+spec fn is_message_kept(before: App, after: App) -> Bool {
+  after.night.turn != before.night.turn
+    or after.message == before.message
+    or has_reply(after)
+    or (has_reply(before) and has_moved_on(before, after) and after.message is none)
 }

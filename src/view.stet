@@ -128,10 +128,10 @@ fn draw(edit frame: Frame, app: App, beat: Size) {
   }
 }
 
-fn draw_message(edit frame: Frame, message: Message) {
+fn draw_message(edit frame: Frame, message: Message?) {
   put(edit frame, 0, 18, "─".repeat(paint.columns), :earth)
-  _ = match message {
-    :news(text) => paint.put_paragraph(edit frame, 1, 19, text)
+  _ = match (message else return) {
+    :news(text) | :reply(text) => paint.put_paragraph(edit frame, 1, 19, text)
     :warning(text) => paint.put_paragraph(edit frame, 1, 19, text, :danger)
   }
 }
