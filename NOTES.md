@@ -23,6 +23,7 @@
 11. `u` never spends a turn, and never changes which calls are in my trip.
 12. If I press only `g` to the trip's end, and then top up at once unless it's dawn, the cakes are
     burnt by then just when the trip line said "burnt!".
+13. A reply never stays beside a pile, a call, a trip or a screen that it wasn't about.
 
 ## Other rules
 - A night is 120 turns of five minutes, from 20:00 to 06:00. It isn't saved.
@@ -89,5 +90,11 @@ Undoing:
   undone. Keys that are refused, or that neither spend a turn nor make a change, don't affect it.
 - With nothing to undo, as when a night begins or she's away from home, `u` says "Nothing to undo."
   and changes nothing else, not even how far she's looking ahead. Undoing a change ends the look.
-- "Undone." and "Nothing to undo." are cleared by her next change to the stack or the trip.
 - `u` does nothing in the lanes, on the trip page or in the morning.
+
+Messages:
+- A reply is a refusal, "Undone.", "Nothing to undo." or "You're home, with no call left to do." It
+  goes when a later key changes the stack or the trip, moves the pick to another pile or call, or
+  switches between the fire, the lanes and the trip page. If that key has its own message, that shows.
+- The help, looking ahead and keys that do nothing leave a reply there.
+- Any other message stays until a turn is spent or a reply takes its place, and doesn't come back.

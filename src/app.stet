@@ -6,7 +6,7 @@ import ./hearth
 import ./night { Action, Chore, Night }
 import ./schedule { Call }
 import ./scripts { Script }
-import ./stack { Column }
+import ./stack { Column, Stack }
 import ./trip { Trip }
 import ./village
 
@@ -18,6 +18,16 @@ pub type Pause = help | asking_to_quit
 // What a key led to. News stays until another message takes its place. A reply is only about what
 // was in front of her at the time, and a warning is a reply that's shown in red.
 pub type Message = news(Text) | reply(Text) | warning(Text)
+
+// All that a reply could seem to be about. It goes when any of this changes.
+data Subject {
+  stack: Stack,
+  trip: Trip,
+  cursor: Column,
+  picked_row: Size,
+  scene: Scene,
+  is_planning: Bool,
+}
 
 // How things stood just before a change to the stack.
 pub data Snapshot { night: Night, cursor: Column }
@@ -79,7 +89,26 @@ pub fn App.press(edit self, key: Key) {
   match @pause.take() {
     some(:help) => if key == :char('q') { @ask_to_quit() }
     some(:asking_to_quit) => @has_quit = key == :char('y')
-    none => if @night.is_over() { @press_in_morning(key) } else { @press_at_night(key) }
+    none if @night.is_over() => @press_in_morning(key)
+    none => {
+      // The earlier message is set aside, since the key's own may have the very same words.
+      (earlier, subject) = (@message.take(), @subject())
+      @press_at_night(key)
+      if @message is none and (earlier is some(:news(_)) or @subject() == subject) {
+        @message = earlier
+      }
+    }
+  }
+}
+
+fn App.subject(self) -> Subject {
+  Subject {
+    stack: @night.hearth.stack,
+    trip: @trip,
+    cursor: @cursor,
+    picked_row: @picked_row(),
+    scene: @scene,
+    is_planning: @is_planning,
   }
 }
 
@@ -142,7 +171,7 @@ fn App.go(edit self) {
       trip.next_action_is_on_time(before, action, @night, calls)
     }
   } else {
-    @message = :news("You're home, with no call left to do.")
+    @message = :reply("You're home, with no call left to do.")
   }
 
   @is_planning = false
@@ -170,9 +199,7 @@ fn App.pick(edit self, row: Int) {
 }
 
 fn App.toggle(edit self, call: Call) {
-  if @trip.toggle(@night, call) {
-    @clear_reply()
-  } else {
+  if not @trip.toggle(@night, call) {
     @message = :warning("That call would close before you could finish it.")
   }
 }
@@ -274,13 +301,8 @@ fn App.narrate(edit self, action: Action) {
     :join(script) => @message = :news(line_just_played(@night, script))
     :tend(:top_up) => @message = :news("You ladle in hot water until it covers the cakes.")
     :tend(:fetch_ember(_)) => @message = :news("You bring an ember from the kitchen stove.")
-    :tend(_) => @clear_reply()
+    :tend(_) => {}
   }
-}
-
-// Advice stays on the screen while she stacks or plans, but the reply to an earlier key doesn't.
-fn App.clear_reply(edit self) {
-  if @message is some(:reply(_) | :warning(_)) { @message = none }
 }
 
 fn line_just_played(tonight: Night, script: Script) -> Text {

@@ -60,6 +60,7 @@ spec fn is_reply_in_place(before: App, key: Key, after: App) -> Bool {
   if not has_reply(after) or not has_moved_on(before, after) { return true }
   match key {
     :char('u') => after.message == :reply("Undone.") and after.history.size < before.history.size
+    :char('g') if not trip.is_trip_in(before.night, before.trip.calls) => true
     :char('g') => after.message == :reply("You're home, with no call left to do.")
       and trip.is_over(after.night, after.trip.calls)
     else => false
