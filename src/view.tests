@@ -1,6 +1,7 @@
 // A Session runs the view with no terminal.
 import random
 import ./clock
+import ./inks { ink_of }
 import ./morning
 import ./night { Night }
 import ./player
@@ -334,6 +335,20 @@ test "nobody is told to hurry home if the simmer will last until dawn" {
   expect screen_after(" ".repeat(115) + trip).contains("1 too many!")
   lasting = screen_after(" ".repeat(116) + trip)
   expect lasting.contains("enough for the night") and not lasting.contains("too many")
+}
+
+// Returns what the top rows say about the way home, which is to the left of the chart.
+fn way_home_in(screen: Str) -> Text { screen.lines()[2].first_bytes(43).trim() }
+
+test "if dawn will come before she could be home, the way home says so" {
+  var app = App.new(4)
+  in_time = render(edit app, " ".repeat(112) + "\t" + right + right + down + right)
+  expect in_time.starts_with(" 05:40")
+  expect way_home_in(in_time) == "Home is 4 turns away: 4 too many!"
+  expect way_home_in(render(edit app, right)) == "Home is 5 turns away: out at dawn"
+  last = render(edit app, right + down)
+  expect last.starts_with(" 05:55") and way_home_in(last) == "Home is 7 turns away: out at dawn"
+  expect ink_of(app, "out at dawn") == :plain
 }
 
 test "a window that's too small says so" {
