@@ -351,6 +351,36 @@ test "if dawn will come before she could be home, the way home says so" {
   expect ink_of(app, "out at dawn") == :plain
 }
 
+// Turns back now, and compares what happens with what the top rows said.
+fn expect_way_home_to_come_true(app: App) {
+  var walker = copy app
+  (start, said) = (app.night, way_home_in(render(edit walker, "")))
+  while not walker.night.is_at_home() and not walker.night.is_over() { walker.press(:char('h')) }
+
+  end = walker.night
+  distance = "Home is {clock.turns(village.distance(start.spot, village.home))} away"
+  if not end.is_at_home() {
+    expect said == "{distance}: out at dawn" and ink_of(app, "out at dawn") == :plain
+  } else if start.simmers_until_dawn() {
+    expect said == distance
+  } else {
+    has_lost = end.cooked - start.cooked < end.turn - start.turn
+    expect said.starts_with(distance)
+      and said.contains(if has_lost { "too many!" } else { "spare" })
+  }
+}
+
+test "near dawn, the way home comes true wherever she is, and whatever the fire is doing" {
+  lit = left + left + "e1" + (right + "22").repeat(2)
+  var app = App.new(4)
+  _ = render(edit app, " ".repeat(105) + each("", lit, lit + (right + "32").repeat(2)) + "\t")
+  walk_to(edit app.night, each(Place.all).spot())
+  while not app.night.is_at_home() and not app.night.is_over() {
+    expect_way_home_to_come_true(app)
+    app.press(:char(' '))
+  }
+}
+
 test "a window that's too small says so" {
   var app = App.new(1)
   expect render(edit app, "", each((79, 24), (80, 23))).contains("at least 80 by 24")
