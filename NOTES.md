@@ -50,6 +50,8 @@
 - The record has one line for each errand or story that she began, with the time and place of its
   first step. It's printed again if she quits in the morning.
 - Dawn ends the night wherever she is, and being away from home then costs nothing.
+- If home is more turns away than the night has left, the top rows give its true distance and
+  "out at dawn", in no warning color, whatever the fire is doing. Home just at dawn is in time.
 - `q` asks first only once a turn has been spent, even if she has stacked fuel.
 - In a window that's smaller than 80 by 24, the only keys that work are those for quitting.
 - Shift-Tab, and keys held with Ctrl or Alt, don't count as "any key" on the help or at a question.

@@ -63,6 +63,7 @@ fn draw_way_home(edit frame: Frame, tonight: Night) {
   spare = tonight.hearth.forecast().turns - walk
   put(edit frame, 43 + walk, 2, "^ home", :faint)
   put(edit frame, 1, 2, "Home is {clock.turns(walk)} away", :faint)
+  if tonight.turn + walk > clock.dawn { return paint.add(edit frame, ": out at dawn") }
   if tonight.simmers_until_dawn() { return }
 
   if spare > turns_to_rebuild {
