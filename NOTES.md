@@ -1,9 +1,7 @@
 # Notes
 
 ## Open questions
-- Should `u` reach back past a turn that she has spent? Here it never does. Putting the stack and
-  the woodpile back would unburn the fire, or lose an errand's gift, against rules 4 and 5. A turn
-  over a dead, cold fire needn't do either, but it ends undoing too, so that there's one plain rule.
+None.
 
 ## Rules that must always hold
 1. A piece of fuel catches when its neighbors in the stack have given it enough heat, and never
@@ -49,6 +47,7 @@
   straight to the woodpile at its last step.
 - The record has one line for each errand or story that she began, with the time and place of its
   first step. It's printed again if she quits in the morning.
+- In the morning, `n` and `r` don't ask first, and only the night that she quits on is printed.
 - Dawn ends the night wherever she is, and being away from home then costs nothing.
 - If home is more turns away than the night has left, the top rows give its true distance and
   "out at dawn", in no warning color, whatever the fire is doing. Home just at dawn is in time.
@@ -71,8 +70,8 @@ Trips:
 - The trip line shows while the trip has a call. The spare is the forecast less the trip's turns, or
   "enough for the night" if the simmer lasts until dawn. If the forecast is shorter than the trip,
   "loses" counts the trip's turns that won't simmer, and the simmer may resume meanwhile.
-- On the trip line, 0 to 3 to spare has the color of "Hurry!" in the top rows. 4 or more, and "enough
-  for the night", are green.
+- On the trip line, 0 to 3 to spare has the color of "Hurry!" in the top rows. 4 or more, and
+  "enough for the night", are green.
 - The line then adds the trip's own scorching turns, any "burnt!", and the number of calls that are
   too late. It says "burnt!" if the night's total would be six or more, even if it is already, or if
   the trip would end before dawn with the total at five and the pot scorching.
@@ -88,8 +87,9 @@ Undoing:
 - A change is a piece laid, taken back or moved with the tongs. At the fire, `u` puts the stack, the
   woodpile and the picked pile back as they were before the last change, warmth and all, and says
   "Undone." Each further `u` undoes the change before, with no limit. There's no redo.
-- Spending a turn, in any way, leaves nothing to undo. So topping up and fetching an ember can't be
-  undone. Keys that are refused, or that neither spend a turn nor make a change, don't affect it.
+- Spending a turn, in any way and even over a dead fire, leaves nothing to undo. So topping up and
+  fetching an ember can't be undone. Keys that are refused, or that neither spend a turn nor make a
+  change, don't affect it.
 - With nothing to undo, as when a night begins or she's away from home, `u` says "Nothing to undo."
   and changes nothing else, not even how far she's looking ahead. Undoing a change ends the look.
 - `u` does nothing in the lanes, on the trip page or in the morning.
@@ -97,6 +97,6 @@ Undoing:
 Messages:
 - A reply is a refusal, "Undone.", "Nothing to undo." or "You're home, with no call left to do." It
   goes when a later key changes the stack or the trip, moves the pick to another pile or call, or
-  switches between the fire, the lanes and the trip page. If that key has its own message, that shows.
-- The help, looking ahead and keys that do nothing leave a reply there.
+  switches between the fire, the lanes and the trip page. If that key has a message of its own, that
+  shows instead. The help, looking ahead and keys that do nothing leave a reply there.
 - Any other message stays until a turn is spent or a reply takes its place, and doesn't come back.
