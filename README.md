@@ -29,8 +29,8 @@ build the fire to fit it. Then press `g` until you're home.
 
 ## What's proved
 These proofs cover the game's rules. That the screen shows them truly, and that each key does the
-right action just once, is only tested. The rules about undoing, and that planning doesn't change the
-night, are proved of the keys themselves.
+right action just once, is only tested. The rules about undoing and messages, and that planning
+doesn't change the night, are proved of the keys themselves.
 
 The fire and the pot:
 - In each turn, a piece catches exactly when the heat from its neighbors, added to what it has
@@ -64,7 +64,9 @@ Trips:
 - A call is added at the end, and is refused just when it would be too late. Removing one leaves the
   rest in order. Dropping those that are finished or closed changes none of the trip's times.
 - Given how many turns she'll be away, the spare, lost and scorching turns are exact if nobody
-  touches the hearth. So are the verdicts "enough for the night" and "burnt!".
+  touches the hearth. So is the verdict "enough for the night".
+- Given those turns, if she leaves the hearth alone until she's home, and then tops up at once unless
+  it's dawn, the cakes are burnt by then just when the verdict was "burnt!".
 - `p` doesn't change the night, and nor does any key on the trip page but `Space` and `g`.
 - Going on with the trip spends exactly one turn, and doesn't tend the hearth. If she's home with no
   call left to do, it leaves the night as it is.
@@ -83,6 +85,15 @@ Undoing:
   fire while she's away.
 - In the lanes, on the trip page and in the morning, `u` changes nothing.
 
+Messages, until dawn:
+- A reply, such as a refusal, goes when a key spends a turn, changes the stack or the trip, moves a
+  pick or switches screens. The only replies that such a key can bring are "Undone.", from a `u` that
+  undid a change, and "You're home, with no call left to do.", from a `g` when that's so.
+- Until then, a reply only gives way to another. Any other message stays until a turn is spent or a
+  reply takes its place. A key that takes no time can bring no message but a reply.
+- These rest on two things that are only tested: which row of the trip page is picked, and for `g`,
+  that the trip holds only this night's calls, each once.
+
 The morning:
 - The log of visits gains an entry just when she helps or listens, with the true time and place.
 - The record has one entry for each errand or story in that log, and no other. The entry holds her
@@ -99,11 +110,14 @@ can't prove safe is checked as the game runs.
 - That each key does its one action, and changes the night in no other way, and never unseen.
 - What's drawn or printed, including each piece's "in 3", the forecast as it's shown, the list of
   calls, the record's wording and totals, and that nothing runs off the screen. Nothing checks the
-  pictures, or any color but the red of a call that's too late to finish.
+  pictures, or any colors but those of the trip line's simmer, "Hurry!", the way home's "out at dawn"
+  and a call that's too late to finish.
+- What the top rows say about the way home.
 - That a whole trip comes true as it's shown on the page and in the trip line, if she presses only
   `g`. Also the turns that she'd wait, the order of the lists, that ties between walks go as for `h`,
   and that one of the other keys could have done what `g` does.
 - What `u` says, and that undoing ends a look ahead.
+- That a key's own message is shown, and that a key with none doesn't swap one reply for another.
 - The fire, the woodpile and the counts that a night begins with, and that `n` and `r` begin one with
   nothing to undo.
 - Where the map's lanes and places are, and the hours of the calls.
@@ -115,4 +129,5 @@ can't prove safe is checked as the game runs.
 In src/, the rules are in stack (the fire), hearth (the pot and the forecast), night (the player's
 actions), trip, village, schedule and morning. trip_spec and trip_proofs hold the terms and the lemmas
 for trip's claims. The errands and stories are in scripts. app turns keys into actions and undoes them,
-and app_spec holds the terms for its claims. The files whose names end in view draw the screen.
+and says how long a message stays. app_spec holds the terms for its claims. The files whose names end
+in view draw the screen.
