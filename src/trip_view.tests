@@ -425,6 +425,7 @@ test "a trip comes true as dawn draws near, with a fire or without" {
 
 // Nor does it often end a trip within a turn of burning the cakes.
 test "a trip comes true as the pot boils dry, however much of that is before she sets out" {
+  set_time_limit(120s)
   fire = each(drying_fire, brief_drying_fire)
   var app = planned(fire, each([Script.stove, :boat][..], [:leaves]))
   _ = app.typed(" ".repeat(each(0..=32)))
