@@ -43,6 +43,19 @@ test "Ctrl-C isn't a success" {
   expect main() == 130
 }
 
+test "Ctrl-C in the morning prints the record too, of that night alone" {
+  run_as_written()
+  Env.arguments = ["--night", "4294967295"]
+  Stdin.after(1s, " ".repeat(121) + "n" + " ".repeat(120))
+  Stdin.after(2s, "\x03")
+  expect main() == 130
+  expect Console.print.calls.size == 1
+  expect Stdout.out.ends_with(
+    "Night 0. The cakes: wet rice in a leaf.\n"
+      + "Simmered 12 of 120 turns. Ran 0 of 8 errands. Heard 0 of 5 stories.\n"
+  )
+}
+
 test "the terminal is put back after SIGTERM" {
   run_as_written()  // If the signal were lost, the program would rightly keep running.
   Signals.after(1s, :term)

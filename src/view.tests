@@ -4,6 +4,7 @@ import ./clock
 import ./inks { ink_of }
 import ./morning
 import ./night { Night }
+import ./paint { Ink }
 import ./player
 import ./schedule { Call }
 import ./scripts { Script }
@@ -105,6 +106,18 @@ test "the woodpile shows what each piece would add" {
     .any(line => line.contains("husks ×22") and line.contains("+4 turns"))
 }
 
+// Returns what the woodpile says under "if laid here", for straw, husks and a log.
+fn gains_in(screen: Str) -> List<Text> {
+  [4, 6, 8].map(row => screen.lines()[row].cut_text("×").1?.cut(' ').1?.trim() else "")
+}
+
+test "a piece can shorten the simmer or add nothing, and a full pile has no numbers" {
+  var app = App.new(4)
+  expect gains_in(render(edit app, left)) == ["-8 turns", "+0 turns", "+6 turns"]
+  expect ink_of(app, "-8 turns") == :danger
+  expect gains_in(render(edit app, "1")) == ["", "", ""]
+}
+
 test "a piece says when it will catch" {
   expect screen_after("").contains("in 3") and not screen_after("").contains("never")
   expect screen_after(right + "3").contains("never")
@@ -114,6 +127,14 @@ test "looking ahead shows the future, and spends no time" {
   expect screen_after(up.repeat(3) + down).contains("log  4")
   expect screen_after(up.repeat(3) + down).contains("20:00")
   expect screen_after(up + "32") == screen_after("32")
+}
+
+test "she can look 32 turns ahead at most, and picking a pile ends the look" {
+  var app = App.new(4)
+  expect render(edit app, up.repeat(40)).contains("Left alone for 32 turns: heat 0")
+  screen = render(edit app, down)
+  expect screen.contains("Left alone for 31 turns: heat 0") and screen.starts_with(" 20:00")
+  expect not render(edit app, right).contains("Left alone")
 }
 
 test "the cursor follows the tongs, and stops at the edge" {
@@ -225,6 +246,12 @@ test "the list says where a call is, what it takes and what it gives" {
     and screen.contains("2 away, takes 3, in 4")
 }
 
+test "the list's heading counts the calls that it has no room for" {
+  var app = App.new(4)
+  expect render(edit app, "").contains("Around the village  +10 more")
+  expect render(edit app, "\t").contains("Around the village  +6 more")
+}
+
 test "an errand is done a line at a time, and its gift reaches the woodpile" {
   at_well = "\t" + up + left + "  "
   expect screen_after(at_well).contains("Enter Wash leaves with Bống 0/3")
@@ -308,6 +335,12 @@ test "in the morning she can play the same night again, or the next" {
   expect screen_after(night_through + "n" + night_through).contains("after night 2")
 }
 
+test "night 0 comes after the last night" {
+  var app = App.new(4294967295)
+  expect render(edit app, " ".repeat(120)).contains("You visited nobody.")
+  expect render(edit app, "n" + " ".repeat(120)).contains("Dawn, after night 0")
+}
+
 test "the help fits on one page, and the key that closes it does nothing else" {
   expect screen_after("?").lines()[..22].join("").contains("long trips.")
   expect screen_after("? ") == screen_after("")
@@ -322,12 +355,37 @@ test "the help explains trips and burning, and ends above its keys" {
   expect rows[22].is_blank() and rows[23].trim() == "Any key go to the pot  ? brings this page back"
 }
 
+test "Shift-Tab, Ctrl-A and Alt-X leave the help open, and a plain key closes it" {
+  var app = App { ..App.new(4), pause: :help }, session = ui.Session.new((80, 24))
+  help = render(edit app, "")
+  session.send_keys(each("\x1b[Z", "\x01", "\x1bx"))
+  frame = session.render((edit provider) => with ui.View = edit provider { show(edit app) })
+  expect frame.text() == help and help.contains("Any key go to the pot")
+  expect render(edit app, "z").starts_with(" 20:00")
+}
+
 test "quitting in the middle of a night has to be confirmed" {
   (keys, has_quit) =
     each(("q", true), (" q", false), (" qq", false), (" qny", false), (" qy", true))
   var app = App.new(1)
   _ = render(edit app, keys)
   expect app.has_quit == has_quit
+}
+
+test "the key that declines to quit does nothing else, and the message comes back" {
+  var app = App.new(4)
+  expect message_after(edit app, " xq")
+    == "Leave the pot, and lose this night? Press y to quit, or any other key to stay."
+  expect ink_of(app, "Leave the pot") == :danger
+  asked = app.night
+  expect message_after(edit app, "3") == "There's nothing there." and app.night == asked
+}
+
+test "declining to quit leaves the trip page open, with its pick and its way back" {
+  var app = App.new(4)
+  page = render(edit app, " \tp" + down + "qn")
+  expect page.contains("Plan a trip") and page.contains(">   Hear of the Kitchen Gods")
+  expect render(edit app, "\t").contains("a step toward home")
 }
 
 test "nobody is told to hurry home if the simmer will last until dawn" {
@@ -379,6 +437,11 @@ test "near dawn, the way home comes true wherever she is, and whatever the fire 
     expect_way_home_to_come_true(app)
     app.press(:char(' '))
   }
+}
+
+test "in a larger window, the game is centered" {
+  var app = App.new(4)
+  expect render(edit app, "", (100, 30)).lines()[3].starts_with(" ".repeat(11) + "20:00")
 }
 
 test "a window that's too small says so" {
@@ -662,6 +725,50 @@ const no_call_left = "You're home, with no call left to do."
 // Types these keys, and returns the message.
 fn message_after(edit app: App, keys: Str) -> Text {
   render(edit app, keys).lines()[19..21].map(row => row.trim()).join(" ").trim()
+}
+
+test "each refusal gives its own reason, in red, and takes no time" {
+  var app = App.new(4)
+  for (keys, reason) in [
+    ("w", "The pot is full already."),
+    ("e", "There's still a flame. Lay some straw against it."),
+    ("x", "There's nothing there."),
+    ("\t" + left, "No lane goes that way."),
+  ] {
+    expect message_after(edit app, keys) == reason and ink_of(app, reason) == :danger
+  }
+
+  expect render(edit app, "").starts_with(" 20:00")
+}
+
+test "a message is only red if the key couldn't do what she asked" {
+  (keys, words, ink) = each(
+    ("", "says Grandmother", Ink.plain),
+    (" ", "Five minutes pass.", Ink.plain),
+    ("3u", "Undone.", Ink.plain),
+    ("g", no_call_left, Ink.plain),
+    ("u", "Nothing to undo.", Ink.danger),
+    ("\t\r", "Nobody needs you", Ink.danger),
+    (" ".repeat(15) + "p\r", "That call would close", Ink.danger),
+  )
+  var app = App.new(4)
+  expect message_after(edit app, keys).contains(words) and ink_of(app, words) == ink
+}
+
+test "news stays until the next turn, even if that turn brings none" {
+  var app = App.new(4)
+  for keys in [" w", "\t"] {
+    expect message_after(edit app, keys) == "You ladle in hot water until it covers the cakes."
+  }
+
+  expect message_after(edit app, up) == ""
+  expect message_after(edit app, "h") == "You're back at the pot."
+}
+
+test "fetching an ember is news" {
+  var app = App.new(4)
+  expect message_after(edit app, " ".repeat(12) + "e")
+    == "You bring an ember from the kitchen stove."
 }
 
 test "having no call left to do is no longer said once she goes to plan one" {
