@@ -23,14 +23,14 @@ pub type Message = news(Text) | reply(Text) | warning(Text)
 data Subject {
   stack: Stack,
   trip: Trip,
-  cursor: Column,
+  picked_pile: Column,
   picked_row: Size,
   scene: Scene,
   is_planning: Bool,
 }
 
 // How things stood just before a change to the stack.
-pub data Snapshot { night: Night, cursor: Column }
+pub data Snapshot { night: Night, picked_pile: Column }
 
 pub data App {
   night_number: u32,
@@ -40,7 +40,7 @@ pub data App {
   is_planning: Bool = false,  // The trip page covers the scene.
   picked: Call? = none,       // The call that she has moved to on that page.
   pause: Pause? = none,
-  cursor: Column = 2,
+  picked_pile: Column = 2,
   turns_ahead: hearth.Water = 0,  // How far into the fire's future the player is looking.
   message: Message? = :news(first_advice),
   has_quit: Bool = false,
@@ -105,7 +105,7 @@ fn App.subject(self) -> Subject {
   Subject {
     stack: @night.hearth.stack,
     trip: @trip,
-    cursor: @cursor,
+    picked_pile: @picked_pile,
     picked_row: @picked_row(),
     scene: @scene,
     is_planning: @is_planning,
@@ -244,34 +244,34 @@ fn App.walk(edit self, direction: village.Direction) {
 
 fn App.press_in_yard(edit self, key: Key) {
   match key {
-    :left => @cursor = max(@cursor - 1, 0)
-    :right => @cursor = min(@cursor + 1, stack.width - 1)
+    :left => @picked_pile = max(@picked_pile - 1, 0)
+    :right => @picked_pile = min(@picked_pile + 1, stack.width - 1)
     :up => @turns_ahead = min(@turns_ahead + 1, hearth.full_pot)
     :down => @turns_ahead = max(@turns_ahead - 1, 0)
-    :char('1') => @tend(:lay(:straw, @cursor))
-    :char('2') => @tend(:lay(:husks, @cursor))
-    :char('3') => @tend(:lay(:log, @cursor))
-    :char('x') | :backspace | :delete => @tend(:take_back(@cursor))
-    :char(',' | '<') => @shift_to(@cursor - 1)
-    :char('.' | '>') => @shift_to(@cursor + 1)
+    :char('1') => @tend(:lay(:straw, @picked_pile))
+    :char('2') => @tend(:lay(:husks, @picked_pile))
+    :char('3') => @tend(:lay(:log, @picked_pile))
+    :char('x') | :backspace | :delete => @tend(:take_back(@picked_pile))
+    :char(',' | '<') => @shift_to(@picked_pile - 1)
+    :char('.' | '>') => @shift_to(@picked_pile + 1)
     :char('u') => @undo()
     :char('w') => @tend(:top_up)
-    :char('e') => @tend(:fetch_ember(@cursor))
+    :char('e') => @tend(:fetch_ember(@picked_pile))
     else => {}
   }
 }
 
 fn App.tend(edit self, chore: Chore) { _ = @attempt(:tend(chore)) }
 
-// The cursor follows the tongs, so that the same key carries the piece further.
+// The pick follows the tongs, so that the same key carries the piece further.
 fn App.shift_to(edit self, place: Int) {
   column = Column.of(place) else return
-  if @attempt(:tend(:shift(@cursor, column))) { @cursor = column }
+  if @attempt(:tend(:shift(@picked_pile, column))) { @picked_pile = column }
 }
 
 fn App.undo(edit self) {
   if @history.pop() is some(before) {
-    (@night, @cursor) = (before.night, before.cursor)
+    (@night, @picked_pile) = (before.night, before.picked_pile)
     @turns_ahead = 0
     @message = :reply("Undone.")
   } else {
@@ -281,7 +281,7 @@ fn App.undo(edit self) {
 
 // Returns false if the action was refused.
 fn App.attempt(edit self, action: Action) -> Bool {
-  before = Snapshot { night: @night, cursor: @cursor }
+  before = Snapshot { night: @night, picked_pile: @picked_pile }
   @night.act(action) catch refusal {
     @message = :warning(refusal.message)
     return false

@@ -30,16 +30,16 @@ const keys: [Key] = [
 ]
 
 // README.md's table of keys, written out again. Returns none for a key that leaves the night alone.
-fn action_at_the_fire(key: Key, cursor: Column) -> Action? {
+fn action_at_the_fire(key: Key, pile: Column) -> Action? {
   match key {
-    :char('1') => :tend(:lay(:straw, cursor))
-    :char('2') => :tend(:lay(:husks, cursor))
-    :char('3') => :tend(:lay(:log, cursor))
-    :char('x') | :backspace | :delete => :tend(:take_back(cursor))
-    :char(',' | '<') => :tend(:shift(cursor, try Column.of(cursor - 1)))
-    :char('.' | '>') => :tend(:shift(cursor, try Column.of(cursor + 1)))
+    :char('1') => :tend(:lay(:straw, pile))
+    :char('2') => :tend(:lay(:husks, pile))
+    :char('3') => :tend(:lay(:log, pile))
+    :char('x') | :backspace | :delete => :tend(:take_back(pile))
+    :char(',' | '<') => :tend(:shift(pile, try Column.of(pile - 1)))
+    :char('.' | '>') => :tend(:shift(pile, try Column.of(pile + 1)))
     :char('w') => :tend(:top_up)
-    :char('e') => :tend(:fetch_ember(cursor))
+    :char('e') => :tend(:fetch_ember(pile))
     else => none
   }
 }
@@ -67,7 +67,7 @@ fn action_of(key: Key, app: App) -> Action? {
   if key == :char('g') { return trip.next_action(app.night, app.trip.calls) }
   if app.is_planning { return none }
   match app.scene {
-    :yard => action_at_the_fire(key, app.cursor)
+    :yard => action_at_the_fire(key, app.picked_pile)
     :lanes => action_in_the_lanes(key, app.night)
   }
 }
@@ -80,19 +80,19 @@ fn Model.new(number: u32) -> Model {
   Model { number, night: Night.new(schedule.for_night(number)) }
 }
 
-fn Model.act(edit self, action: Action, cursor: Column) {
+fn Model.act(edit self, action: Action, pile: Column) {
   @night.act(action) catch _ { return }
-  @done.push((action, cursor))
+  @done.push((action, pile))
 }
 
 // Returns the pile to pick, or none if there's nothing to undo.
 fn Model.undo(edit self) -> Column? {
-  (last, cursor) = try @done.last()
+  (last, pile) = try @done.last()
   if last is not :tend(:lay(_, _) | :take_back(_) | :shift(_, _)) { return none }
   _ = @done.pop()
   @night = Night.new(schedule.for_night(@number))
   for (action, _) in @done { @night.act(action) }
-  cursor
+  pile
 }
 
 fn press_both(edit app: App, edit model: Model, key: Key) {
@@ -103,11 +103,11 @@ fn press_both(edit app: App, edit model: Model, key: Key) {
       and not before.is_planning
       and before.scene is :yard {
     picked = model.undo()
-    expect app.cursor == (picked else before.cursor) and app.trip == before.trip
+    expect app.picked_pile == (picked else before.picked_pile) and app.trip == before.trip
     expect app.message
       == if picked is none { :warning("Nothing to undo.") } else { :reply("Undone.") }
   } else if action_of(key, before) is some(action) {
-    model.act(action, before.cursor)
+    model.act(action, before.picked_pile)
   }
 
   expect (key, app.night) == (key, model.night)
@@ -178,8 +178,8 @@ test "all night, each message stays just as long as it should" (number: u32, see
     // With nothing on the screen, all that the key leaves there is its own message.
     var alone = App { ..before, message: none }
     alone.press(key)
-    is_unmoved = (app.night, app.trip, app.cursor, app.picked_row(), screen_name(app))
-      == (before.night, before.trip, before.cursor, before.picked_row(), screen_name(before))
+    is_unmoved = (app.night, app.trip, app.picked_pile, app.picked_row(), screen_name(app))
+      == (before.night, before.trip, before.picked_pile, before.picked_row(), screen_name(before))
     stays = alone.message is none and (is_unmoved or not is_reply(text_of(before)))
     expect (key, text_of(app)) == (key, text_of(if stays { before } else { alone }))
   }

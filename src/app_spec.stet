@@ -13,7 +13,7 @@ spec fn is_remembered(before: App, after: App) -> Bool {
   last = after.history.last() else return false
   after.history == before.history + [last]
     and last.night == before.night
-    and last.cursor == before.cursor
+    and last.picked_pile == before.picked_pile
 }
 
 // What u does at the fire.
@@ -21,7 +21,7 @@ spec fn is_undone(before: App, after: App) -> Bool {
   last = before.history.last() else return after == App { ..before, message: after.message }
   before.history == after.history + [last]
     and after.night == last.night
-    and after.cursor == last.cursor
+    and after.picked_pile == last.picked_pile
 }
 
 // Whether all that she could go back to is this same moment at home, with the same fuel.
@@ -40,7 +40,7 @@ pub fn is_slip_undone(before: App, key: Key) -> Bool {
   is_slip = app.night.turn == before.night.turn and app.night.hearth != before.night.hearth
   if key == :char('u') or before.night.is_over() or not is_slip { return true }
   app.press(:char('u'))
-  app.night == before.night and app.cursor == before.cursor
+  app.night == before.night and app.picked_pile == before.picked_pile
 }
 
 spec fn has_reply(app: App) -> Bool { app.message is some(:reply(_) | :warning(_)) }
@@ -50,7 +50,7 @@ spec fn has_moved_on(before: App, after: App) -> Bool {
   after.night.turn != before.night.turn
     or after.night.hearth.stack != before.night.hearth.stack
     or after.trip != before.trip
-    or after.cursor != before.cursor
+    or after.picked_pile != before.picked_pile
     or after.picked_row() != before.picked_row()
     or (after.scene, after.is_planning) != (before.scene, before.is_planning)
 }

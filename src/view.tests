@@ -137,7 +137,7 @@ test "she can look 32 turns ahead at most, and picking a pile ends the look" {
   expect not render(edit app, right).contains("Left alone")
 }
 
-test "the cursor follows the tongs, and stops at the edge" {
+test "the pick follows the tongs, and stops at the edge" {
   expect screen_after("3" + ".".repeat(9) + "x") == screen_after(right.repeat(9))
 }
 
@@ -625,7 +625,7 @@ test "u undoes one change after another, until there's nothing to undo" {
   expect_shown(render(edit app, "32" + right + "32"), ["Simmers 20 turns"])
   expect_shown(render(edit app, "u"), ["Undone.", "Simmers 16 turns", "husks ×21", "log   ×10"])
   expect_shown(render(edit app, "uuu"), ["Simmers 12 turns", "husks ×22", "log   ×12"])
-  expect app.cursor == 2
+  expect app.picked_pile == 2
   expect_shown(render(edit app, "u"), ["Nothing to undo.", " 20:00"])
 }
 
@@ -652,8 +652,8 @@ test "u carries a burning piece back a pile at a time, and the pick goes with it
   expect third.contains("Simmers 10 turns") and labels_on(third, 2) == ["husks6"]
   second = render(edit app, "u")
   expect second.contains("Simmers 12 turns") and labels_on(second, 1)[2..] == ["husks6"]
-  expect app.cursor == 1
-  expect labels_on(render(edit app, "u"), 0) == ["log 6", "husks6"] and app.cursor == 0
+  expect app.picked_pile == 1
+  expect labels_on(render(edit app, "u"), 0) == ["log 6", "husks6"] and app.picked_pile == 0
 }
 
 test "a refused key isn't a change, and u carries on past a change that's made after it" {
@@ -672,7 +672,7 @@ test "u only works at the fire, and still does after planning and the help" {
   lanes = render(edit app, "p\t")
   expect lanes.contains("a step toward home") and render(edit app, "u") == lanes
   expect_shown(render(edit app, "? \tu"), ["Trip 17 turns, home 21:25: 3 to spare"])
-  expect app.cursor == 3
+  expect app.picked_pile == 3
 }
 
 test "a turn leaves nothing to undo, however it's spent" {

@@ -86,7 +86,7 @@ fn forecast_with(tonight: Night, fuel: Fuel, column: Column) -> Int? {
   trial.hearth.forecast().turns
 }
 
-fn draw_woodpile(edit frame: Frame, tonight: Night, cursor: Column) {
+fn draw_woodpile(edit frame: Frame, tonight: Night, pile: Column) {
   put(edit frame, panel_left, 3, "Woodpile", :heading)
   put(edit frame, panel_left + 18, 3, "if laid here", :faint)
   forecast = tonight.hearth.forecast().turns
@@ -98,7 +98,7 @@ fn draw_woodpile(edit frame: Frame, tonight: Night, cursor: Column) {
     facts = "needs {fuel.heat_to_catch}, gives {fuel.heat} × {fuel.burn_turns} turns"
     put(edit frame, panel_left + 2, row + 1, facts, :faint)
 
-    gain = (forecast_with(tonight, fuel, cursor) else continue) - forecast
+    gain = (forecast_with(tonight, fuel, pile) else continue) - forecast
     (sign, gain_ink) = if gain > 0 {
       ("+", Ink.good)
     } else if gain < 0 {
@@ -116,13 +116,13 @@ pub fn draw(edit frame: Frame, app: App, beat: Size) {
   for _ in 0..app.turns_ahead { shown = shown.after_turn() }
   draw_pot(edit frame, shown, beat)
   draw_stack(edit frame, shown.stack, beat)
-  draw_woodpile(edit frame, app.night, app.cursor)
+  draw_woodpile(edit frame, app.night, app.picked_pile)
 
   if app.turns_ahead > 0 {
     caption = "Left alone for {clock.turns(app.turns_ahead)}: heat {shown.stack.heat()}"
     put_centered(edit frame, 25, ground_row + 1, caption, :cold)
   } else {
-    put(edit frame, left_of(app.cursor), ground_row, "▀▀▀▀▀▀", :heading)
-    put(edit frame, left_of(app.cursor) + 2, ground_row + 1, "/\\", :heading)
+    put(edit frame, left_of(app.picked_pile), ground_row, "▀▀▀▀▀▀", :heading)
+    put(edit frame, left_of(app.picked_pile) + 2, ground_row + 1, "/\\", :heading)
   }
 }
