@@ -12,6 +12,9 @@ import ./village
 
 pub type Scene = yard | lanes
 
+// The trip page covers a scene, and its picked row is a place in `Night.calls_ahead`.
+pub type Screen = scene(Scene) | trip_page(back_to: Scene, picked_row: Size)
+
 // What the next key answers, before the night goes on.
 pub type Pause = help | asking_to_quit
 
@@ -20,14 +23,7 @@ pub type Pause = help | asking_to_quit
 pub type Message = news(Text) | reply(Text) | warning(Text)
 
 // All that a reply could seem to be about. It goes when any of this changes.
-data Subject {
-  stack: Stack,
-  trip: Trip,
-  picked_pile: Column,
-  picked_row: Size,
-  scene: Scene,
-  is_planning: Bool,
-}
+data Subject { stack: Stack, trip: Trip, picked_pile: Column, screen: Screen }
 
 // How things stood just before a change to the stack.
 pub data Snapshot { night: Night, picked_pile: Column }
@@ -36,9 +32,7 @@ pub data App {
   night_number: u32,
   night: Night,
   trip: Trip = Trip.new(),
-  scene: Scene = :yard,
-  is_planning: Bool = false,  // The trip page covers the scene.
-  picked: Call? = none,       // The call that she has moved to on that page.
+  screen: Screen = :scene(:yard),
   pause: Pause? = none,
   picked_pile: Column = 2,
   turns_ahead: hearth.Water = 0,  // How far into the fire's future the player is looking.
@@ -102,14 +96,7 @@ pub fn App.press(edit self, key: Key) {
 }
 
 fn App.subject(self) -> Subject {
-  Subject {
-    stack: @night.hearth.stack,
-    trip: @trip,
-    picked_pile: @picked_pile,
-    picked_row: @picked_row(),
-    scene: @scene,
-    is_planning: @is_planning,
-  }
+  Subject { stack: @night.hearth.stack, trip: @trip, picked_pile: @picked_pile, screen: @screen }
 }
 
 // While she can't see the game, all that she can do is quit.
@@ -134,7 +121,7 @@ fn App.press_in_morning(edit self, key: Key) {
 
 fn App.press_at_night(edit self, key: Key) {
   // Planning never changes the night. On the trip page, only waiting and going do.
-  claim if key == :char('p') or (old @is_planning and key is not :char(' ' | 'g')) {
+  claim if key == :char('p') or (old @screen is :trip_page(_, _) and key is not :char(' ' | 'g')) {
     @night == old @night
   }
 
@@ -144,10 +131,28 @@ fn App.press_at_night(edit self, key: Key) {
     :char('?') => @pause = :help
     :char('q') => @ask_to_quit()
     :char('g') => @go()
-    :char('p') => (@is_planning, @picked) = (not @is_planning, none)
-    _ if @is_planning => @press_on_trip_page(key)
-    :tab => @scene = if @scene is :yard { :lanes } else { :yard }
-    else => if @scene is :yard { @press_in_yard(key) } else { @press_in_lanes(key) }
+    :char('p') => @screen = @screen.after_p()
+    :tab => @screen = @screen.after_tab()
+    else => match @screen {
+      :scene(:yard) => @press_in_yard(key)
+      :scene(:lanes) => @press_in_lanes(key)
+      :trip_page(back_to, picked_row) => @press_on_trip_page(key, back_to, picked_row)
+    }
+  }
+}
+
+fn Screen.after_p(self) -> Screen {
+  match self {
+    :scene(scene) => :trip_page(scene, 0)
+    :trip_page(back_to, _) => :scene(back_to)
+  }
+}
+
+fn Screen.after_tab(self) -> Screen {
+  match self {
+    :scene(:yard) => :scene(:lanes)
+    :scene(:lanes) => :scene(:yard)
+    :trip_page(back_to, _) => :scene(back_to)
   }
 }
 
@@ -174,28 +179,24 @@ fn App.go(edit self) {
     @message = :reply("You're home, with no call left to do.")
   }
 
-  @is_planning = false
-  @scene = if @night.is_at_home() { :yard } else { :lanes }
+  @screen = :scene(if @night.is_at_home() { :yard } else { :lanes })
 }
 
-fn App.press_on_trip_page(edit self, key: Key) {
+fn App.press_on_trip_page(edit self, key: Key, back_to: Scene, picked_row: Size) {
+  calls = @night.calls_ahead()
   match key {
-    :up => @pick(@picked_row() - 1)
-    :down => @pick(@picked_row() + 1)
-    :enter => if @night.calls_ahead().get(@picked_row()) is some(call) { @toggle(call) }
-    :tab => @is_planning = false
+    :up if picked_row > 0 => @screen = :trip_page(back_to, picked_row - 1)
+    :down if picked_row + 1 < calls.size => @screen = :trip_page(back_to, picked_row + 1)
+    :enter => if calls.get(picked_row) is some(call) { @toggle(call) }
     else => {}
   }
 }
 
-// The pick follows its call as others close. It's on the first row until she moves it, or if its
-// own call closes.
-pub fn App.picked_row(self) -> Size {
-  @night.calls_ahead().find_where(call => call == @picked) else 0
-}
-
-fn App.pick(edit self, row: Int) {
-  if @night.calls_ahead().get(row) is some(call) { @picked = call }
+// The pick follows its call as others close. If its own call closes, the first is picked.
+fn Screen.keep_up_with(edit self, before: Night, after: Night) {
+  :trip_page(back_to, picked_row) = self else return
+  picked_call = before.calls_ahead().get(picked_row)
+  self = :trip_page(back_to, after.calls_ahead().find_where(call => call == picked_call) else 0)
 }
 
 fn App.toggle(edit self, call: Call) {
@@ -239,7 +240,7 @@ fn App.join(edit self, choice: Script?) {
 }
 
 fn App.walk(edit self, direction: village.Direction) {
-  if @attempt(:walk(direction)) and @night.is_at_home() { @scene = :yard }
+  if @attempt(:walk(direction)) and @night.is_at_home() { @screen = :scene(:yard) }
 }
 
 fn App.press_in_yard(edit self, key: Key) {
@@ -290,6 +291,7 @@ fn App.attempt(edit self, action: Action) -> Bool {
   // Only stacking takes no time. Undoing past anything else would unburn the fire.
   if @night.turn == before.night.turn { @history.push(Frozen.of(before)) } else { @history.clear() }
   @trip.keep_up_with(@night)
+  @screen.keep_up_with(before.night, @night)
   @narrate(action)
   true
 }

@@ -65,10 +65,10 @@ fn action_of(key: Key, app: App) -> Action? {
   if app.pause is not none { return none }
   if key == :char(' ') { return :wait }
   if key == :char('g') { return trip.next_action(app.night, app.trip.calls) }
-  if app.is_planning { return none }
-  match app.scene {
-    :yard => action_at_the_fire(key, app.picked_pile)
-    :lanes => action_in_the_lanes(key, app.night)
+  match app.screen {
+    :scene(:yard) => action_at_the_fire(key, app.picked_pile)
+    :scene(:lanes) => action_in_the_lanes(key, app.night)
+    :trip_page(_, _) => none
   }
 }
 
@@ -98,10 +98,7 @@ fn Model.undo(edit self) -> Column? {
 fn press_both(edit app: App, edit model: Model, key: Key) {
   before = app
   app.press(key)
-  if key == :char('u')
-      and before.pause is none
-      and not before.is_planning
-      and before.scene is :yard {
+  if key == :char('u') and before.pause is none and before.screen is :scene(:yard) {
     picked = model.undo()
     expect app.picked_pile == (picked else before.picked_pile) and app.trip == before.trip
     expect app.message
@@ -165,10 +162,6 @@ fn is_reply(text: Str) -> Bool {
       | "You're home, with no call left to do."
 }
 
-fn screen_name(app: App) -> Str {
-  if app.is_planning { "trip page" } else { app.scene.name }
-}
-
 test "all night, each message stays just as long as it should" (number: u32, seed: u32) {
   var app = App.new(number), rng = random.new(seed)
   while not app.night.is_over() {
@@ -178,8 +171,8 @@ test "all night, each message stays just as long as it should" (number: u32, see
     // With nothing on the screen, all that the key leaves there is its own message.
     var alone = App { ..before, message: none }
     alone.press(key)
-    is_unmoved = (app.night, app.trip, app.picked_pile, app.picked_row(), screen_name(app))
-      == (before.night, before.trip, before.picked_pile, before.picked_row(), screen_name(before))
+    is_unmoved = (app.night, app.trip, app.picked_pile, app.screen)
+      == (before.night, before.trip, before.picked_pile, before.screen)
     stays = alone.message is none and (is_unmoved or not is_reply(text_of(before)))
     expect (key, text_of(app)) == (key, text_of(if stays { before } else { alone }))
   }
@@ -189,7 +182,7 @@ test "all night, each message stays just as long as it should" (number: u32, see
 fn nights_by_hand(app: App) -> List<Night> {
   others = keys.filter(key => key is not :char('g'))
   others.map(key => {
-    var by_hand = App { ..app, scene: :lanes, is_planning: false }
+    var by_hand = App { ..app, screen: :scene(:lanes) }
     by_hand.press(key)
     by_hand.night
   })
@@ -222,7 +215,7 @@ test "where three calls meet, each digit picks its own" {
   }
 
   walk_to(edit tonight, :widow)
-  var app = App { night_number: 1, night: tonight, scene: :lanes }
+  var app = App { night_number: 1, night: tonight, screen: :scene(:lanes) }
   app.press(:char(Char(digit)))
   expect app.night.visits[3..].map(visit => visit.script) == [script]
 }

@@ -3,7 +3,7 @@
 part of app
 
 spec fn is_at_fire(app: App) -> Bool {
-  app.scene is :yard and not app.is_planning and app.pause is none and not app.night.is_over()
+  app.screen is :scene(:yard) and app.pause is none and not app.night.is_over()
 }
 
 // What any key but u does to the history.
@@ -51,8 +51,7 @@ spec fn has_moved_on(before: App, after: App) -> Bool {
     or after.night.hearth.stack != before.night.hearth.stack
     or after.trip != before.trip
     or after.picked_pile != before.picked_pile
-    or after.picked_row() != before.picked_row()
-    or (after.scene, after.is_planning) != (before.scene, before.is_planning)
+    or after.screen != before.screen
 }
 
 // If a key moves on, the only reply that can follow is a true one about where that key has led.

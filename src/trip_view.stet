@@ -54,7 +54,7 @@ fn draw_call(edit frame: Frame, row: Int, app: App, plan: Timetable, call: Call)
   }
 }
 
-pub fn draw_page(edit frame: Frame, app: App) {
+pub fn draw_page(edit frame: Frame, app: App, picked_row: Size) {
   put(edit frame, title_left, heading_row, "Plan a trip", :heading)
   calls = app.night.calls_ahead()
   if calls.is_empty() {
@@ -62,7 +62,7 @@ pub fn draw_page(edit frame: Frame, app: App) {
   }
 
   put(edit frame, closing_left, heading_row, "until", :faint)
-  put(edit frame, 0, heading_row + 1 + app.picked_row(), ">", :flame)
+  put(edit frame, 0, heading_row + 1 + picked_row, ">", :flame)
   plan = trip.timetable(app.night, app.trip.calls)
   for index, call in calls {
     draw_call(edit frame, heading_row + 1 + index, app, plan, call)

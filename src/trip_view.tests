@@ -376,7 +376,7 @@ fn expect_trip_to_come_true(edit app: App) {
   expect number_after(line, "scorches ") == end.scorched - start.scorched
 
   // She tops up as soon as she's home. At dawn, w does nothing.
-  var topped_up = App { ..app, is_planning: false }
+  var topped_up = App { ..app, screen: :scene(:yard) }
   topped_up.press(:char('w'))
   expect line.contains("burnt!") == (topped_up.night.scorched >= 6)
 
@@ -491,7 +491,7 @@ test "the calls that she can't finish come last, unless they're in the trip" {
     Call { script: :flour, opens: 0, closes: 7 },
     Call { script: :bell, opens: 0, closes: 9 },
   ]
-  var app = App { night_number: 1, night: Night.new(copy calls[..]), scene: :lanes }
+  var app = App { night_number: 1, night: Night.new(copy calls[..]), screen: :scene(:lanes) }
   expect list_in(app.typed("p" + down.repeat(3) + "\r p")) == [
     "1 ! Mill +8 husks",
     "! Well +6 straw",

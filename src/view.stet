@@ -105,25 +105,25 @@ fn draw(edit frame: Frame, app: App, beat: Size) {
     if app.pause is some(:asking_to_quit) { quit_question } else { app.message },
   )
   trip_view.draw_line(edit frame, app)
-  match app.scene {
-    _ if app.is_planning => {
-      trip_view.draw_page(edit frame, app)
-      put_keys(edit frame, 22, planning_keys)
-      put_keys(edit frame, 23, trip_page_keys)
-    }
-    :yard => {
+  match app.screen {
+    :scene(:yard) => {
       yard_view.draw(edit frame, app, beat)
       calls_view.draw(edit frame, 11, app.night, app.trip)
       put_keys(edit frame, 22, stacking_keys)
       put_keys(edit frame, 23, yard_keys)
       put_keys(edit frame, 23, trip_keys, left: trip_keys_left)
     }
-    :lanes => {
+    :scene(:lanes) => {
       lanes_view.draw(edit frame, app.night)
       calls_view.draw(edit frame, 3, app.night, app.trip)
       draw_choices(edit frame, app)
       put_keys(edit frame, 22, trip_keys, left: trip_keys_left)
       put_keys(edit frame, 23, lanes_keys)
+    }
+    :trip_page(_, picked_row) => {
+      trip_view.draw_page(edit frame, app, picked_row)
+      put_keys(edit frame, 22, planning_keys)
+      put_keys(edit frame, 23, trip_page_keys)
     }
   }
 }

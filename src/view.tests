@@ -171,7 +171,7 @@ fn map_cell(screen: Str, spot: Spot, across: Int, below: Int) -> Char {
 
 test "wherever she walks, the map shows her, and just the lanes that she can take" {
   var app = App.new(1)
-  app.scene = :lanes
+  app.screen = :scene(:lanes)
   walk_to(edit app.night, each(Place.all).spot())
   goal = each(Place.all).spot()
   while village.way(app.night.spot, goal) is some(step) {
@@ -201,7 +201,7 @@ test "a call is on the map while it's open, and in the list until it closes" {
   var app = App {
     night_number: 1,
     night: Night.new([Call { script, opens: 2, closes: 5 }]),
-    scene: :lanes,
+    screen: :scene(:lanes),
   }
 
   (place, _) = script.steps()[0]
@@ -549,7 +549,7 @@ test "whichever calls meet at a place, each is shown whole, and so are the keys"
   }
 
   walk_to(edit tonight, place.spot())
-  var app = App { night_number: 1, night: tonight, scene: :lanes }
+  var app = App { night_number: 1, night: tonight, screen: :scene(:lanes) }
   expect_nothing_cut_off(app)
   screen = render(edit app, "")
   for script in app.choices() {
@@ -588,7 +588,7 @@ test "every line of every errand and story is shown whole" {
   var app = App {
     night_number: 1,
     night: Night.new([Call { script, opens: 0, closes: 99 }]),
-    scene: :lanes,
+    screen: :scene(:lanes),
   }
 
   for (place, line) in script.steps() {
