@@ -2,6 +2,7 @@
 part app_spec
 
 import extra/tui { Key }
+import ./clock { Turn }
 import ./hearth
 import ./night { Action, Chore, Night }
 import ./schedule { Call }
@@ -18,12 +19,28 @@ pub type Screen = scene(Scene) | trip_page(back_to: Scene, picked_row: Size)
 // What the next key answers, before the night goes on.
 pub type Pause = help | asking_to_quit
 
-// What a key led to. News stays until another message takes its place. A reply is only about what
-// was in front of her at the time, and a warning is a reply that's shown in red.
-pub type Message = news(Text) | reply(Text) | warning(Text)
+// News tells what has happened. A reply answers a key, and is only about what was in front of her.
+pub type MessageKind = news | reply
 
-// All that a reply could seem to be about. It goes when any of this changes.
-data Subject { stack: Stack, trip: Trip, picked_pile: Column, screen: Screen }
+// Its kind decides how long a message stays, and a warning is shown in red.
+pub data Message { kind: MessageKind, text: Text, is_warning: Bool = false }
+
+fn news(take text: Text) -> Message { Message { kind: :news, text } }
+
+fn reply(take text: Text) -> Message { Message { kind: :reply, text } }
+
+fn refusal(take text: Text) -> Message { Message { kind: :reply, text, is_warning: true } }
+
+// All that a message could seem to be about.
+data Subject { turn: Turn, stack: Stack, trip: Trip, picked_pile: Column, screen: Screen }
+
+// Whether a message is still shown after a key that brings none of its own.
+fn Message.stays(self, before: Subject, after: Subject) -> Bool {
+  match @kind {
+    :news => after.turn == before.turn
+    :reply => after == before
+  }
+}
 
 // How things stood just before a change to the stack.
 pub data Snapshot { night: Night, picked_pile: Column }
@@ -36,7 +53,7 @@ pub data App {
   pause: Pause? = none,
   picked_pile: Column = 2,
   turns_ahead: hearth.Water = 0,  // How far into the fire's future the player is looking.
-  message: Message? = :news(first_advice),
+  message: Message? = news(first_advice),
   has_quit: Bool = false,
 
   // One for each change that she can undo. They're shared, since every event copies the app.
@@ -84,19 +101,27 @@ pub fn App.press(edit self, key: Key) {
     some(:help) => if key == :char('q') { @ask_to_quit() }
     some(:asking_to_quit) => @has_quit = key == :char('y')
     none if @night.is_over() => @press_in_morning(key)
-    none => {
-      // The earlier message is set aside, since the key's own may have the very same words.
-      (earlier, subject) = (@message.take(), @subject())
-      @press_at_night(key)
-      if @message is none and (earlier is some(:news(_)) or @subject() == subject) {
-        @message = earlier
-      }
-    }
+    none => @press_and_update_message(key)
+  }
+}
+
+// The earlier message is set aside first, since the key's own may have the very same words.
+fn App.press_and_update_message(edit self, key: Key) {
+  (earlier, subject) = (@message.take(), @subject())
+  @press_at_night(key)
+  if @message is none and earlier is some(message) and message.stays(subject, @subject()) {
+    @message = earlier
   }
 }
 
 fn App.subject(self) -> Subject {
-  Subject { stack: @night.hearth.stack, trip: @trip, picked_pile: @picked_pile, screen: @screen }
+  Subject {
+    turn: @night.turn,
+    stack: @night.hearth.stack,
+    trip: @trip,
+    picked_pile: @picked_pile,
+    screen: @screen,
+  }
 }
 
 // While she can't see the game, all that she can do is quit.
@@ -176,7 +201,7 @@ fn App.go(edit self) {
       trip.next_action_is_on_time(before, action, @night, calls)
     }
   } else {
-    @message = :reply("You're home, with no call left to do.")
+    @message = reply("You're home, with no call left to do.")
   }
 
   @screen = :scene(if @night.is_at_home() { :yard } else { :lanes })
@@ -201,7 +226,7 @@ fn Screen.keep_up_with(edit self, before: Night, after: Night) {
 
 fn App.toggle(edit self, call: Call) {
   if not @trip.toggle(@night, call) {
-    @message = :warning("That call would close before you could finish it.")
+    @message = refusal("That call would close before you could finish it.")
   }
 }
 
@@ -235,7 +260,7 @@ fn App.join(edit self, choice: Script?) {
   if choice is some(script) {
     _ = @attempt(:join(script))
   } else {
-    @message = :warning(night.Refusal.not_called.message)
+    @message = refusal(night.Refusal.not_called.message)
   }
 }
 
@@ -274,17 +299,17 @@ fn App.undo(edit self) {
   if @history.pop() is some(before) {
     (@night, @picked_pile) = (before.night, before.picked_pile)
     @turns_ahead = 0
-    @message = :reply("Undone.")
+    @message = reply("Undone.")
   } else {
-    @message = :warning("Nothing to undo.")
+    @message = refusal("Nothing to undo.")
   }
 }
 
 // Returns false if the action was refused.
 fn App.attempt(edit self, action: Action) -> Bool {
   before = Snapshot { night: @night, picked_pile: @picked_pile }
-  @night.act(action) catch refusal {
-    @message = :warning(refusal.message)
+  @night.act(action) catch reason {
+    @message = refusal(reason.message)
     return false
   }
 
@@ -298,11 +323,11 @@ fn App.attempt(edit self, action: Action) -> Bool {
 
 fn App.narrate(edit self, action: Action) {
   match action {
-    :wait => @message = :news("Five minutes pass.")
-    :walk(_) => @message = :news(if @night.is_at_home() { "You're back at the pot." } else { "" })
-    :join(script) => @message = :news(line_just_played(@night, script))
-    :tend(:top_up) => @message = :news("You ladle in hot water until it covers the cakes.")
-    :tend(:fetch_ember(_)) => @message = :news("You bring an ember from the kitchen stove.")
+    :wait => @message = news("Five minutes pass.")
+    :walk(_) => if @night.is_at_home() { @message = news("You're back at the pot.") }
+    :join(script) => @message = news(line_just_played(@night, script))
+    :tend(:top_up) => @message = news("You ladle in hot water until it covers the cakes.")
+    :tend(:fetch_ember(_)) => @message = news("You bring an ember from the kitchen stove.")
     :tend(_) => {}
   }
 }

@@ -95,14 +95,16 @@ fn Model.undo(edit self) -> Column? {
   pile
 }
 
+const undone = Message { kind: :reply, text: "Undone." }
+const nothing_to_undo = Message { kind: :reply, text: "Nothing to undo.", is_warning: true }
+
 fn press_both(edit app: App, edit model: Model, key: Key) {
   before = app
   app.press(key)
   if key == :char('u') and before.pause is none and before.screen is :scene(:yard) {
     picked = model.undo()
     expect app.picked_pile == (picked else before.picked_pile) and app.trip == before.trip
-    expect app.message
-      == if picked is none { :warning("Nothing to undo.") } else { :reply("Undone.") }
+    expect app.message == if picked is none { nothing_to_undo } else { undone }
   } else if action_of(key, before) is some(action) {
     model.act(action, before.picked_pile)
   }
@@ -146,14 +148,10 @@ test "there's no limit on how many changes can be undone" {
   }
 
   for _ in 0..10_001 { app.press(:char('u')) }
-  expect app.night == App.new(4).night and app.message == :reply("Undone.")
+  expect app.night == App.new(4).night and app.message == undone
 }
 
-fn text_of(app: App) -> Text {
-  match (app.message else return "") {
-    :news(text) | :reply(text) | :warning(text) => text
-  }
-}
+fn text_of(app: App) -> Text { app.message?.text else "" }
 
 // The ticket's list of replies, by their words.
 fn is_reply(text: Str) -> Bool {
@@ -173,8 +171,11 @@ test "all night, each message stays just as long as it should" (number: u32, see
     alone.press(key)
     is_unmoved = (app.night, app.trip, app.picked_pile, app.screen)
       == (before.night, before.trip, before.picked_pile, before.screen)
-    stays = alone.message is none and (is_unmoved or not is_reply(text_of(before)))
-    expect (key, text_of(app)) == (key, text_of(if stays { before } else { alone }))
+    is_same_turn = app.night.turn == before.night.turn
+    stays = alone.message is none
+      and if is_reply(text_of(before)) { is_unmoved } else { is_same_turn }
+    expect (key, app.message) == (key, if stays { before.message } else { alone.message })
+    expect app.message is none or text_of(app) != ""
   }
 }
 

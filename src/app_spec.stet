@@ -43,7 +43,14 @@ pub fn is_slip_undone(before: App, key: Key) -> Bool {
   app.night == before.night and app.picked_pile == before.picked_pile
 }
 
-spec fn has_reply(app: App) -> Bool { app.message is some(:reply(_) | :warning(_)) }
+spec fn has_reply(app: App) -> Bool { app.message is some(message) and message.kind is :reply }
+
+spec fn has_plain_reply(app: App, text: Str) -> Bool {
+  app.message is some(message)
+    and message.kind is :reply
+    and message.text == text
+    and not message.is_warning
+}
 
 // Whether the time, the stack, the trip, a pick or the screen has changed.
 spec fn has_moved_on(before: App, after: App) -> Bool {
@@ -58,9 +65,9 @@ spec fn has_moved_on(before: App, after: App) -> Bool {
 spec fn is_reply_in_place(before: App, key: Key, after: App) -> Bool {
   if not has_reply(after) or not has_moved_on(before, after) { return true }
   match key {
-    :char('u') => after.message == :reply("Undone.") and after.history.size < before.history.size
+    :char('u') => has_plain_reply(after, "Undone.") and after.history.size < before.history.size
     :char('g') if not trip.is_trip_in(before.night, before.trip.calls) => true
-    :char('g') => after.message == :reply("You're home, with no call left to do.")
+    :char('g') => has_plain_reply(after, "You're home, with no call left to do.")
       and trip.is_over(after.night, after.trip.calls)
     else => false
   }

@@ -1,12 +1,12 @@
 // Puts the screen together, and passes keys to the app.
 import extra/term_ui as ui
 import extra/tui { Frame }
-import ./app { App, Message }
+import ./app { App }
 import ./calls_view
 import ./help_view
 import ./lanes_view
 import ./morning_view
-import ./paint { put, put_keys }
+import ./paint { Ink, put, put_keys }
 import ./status_view
 import ./trip_view
 import ./yard_view
@@ -15,7 +15,7 @@ import ./yard_view
 const beat_period = 400ms
 
 const quit_question =
-  Message.warning("Leave the pot, and lose this night? Press y to quit, or any other key to stay.")
+  "Leave the pot, and lose this night? Press y to quit, or any other key to stay."
 
 const stacking_keys = [
   ("←→", "pick a pile"),
@@ -100,10 +100,7 @@ fn draw(edit frame: Frame, app: App, beat: Size) {
   }
 
   status_view.draw(edit frame, app.night)
-  draw_message(
-    edit frame,
-    if app.pause is some(:asking_to_quit) { quit_question } else { app.message },
-  )
+  draw_message(edit frame, app)
   trip_view.draw_line(edit frame, app)
   match app.screen {
     :scene(:yard) => {
@@ -128,11 +125,14 @@ fn draw(edit frame: Frame, app: App, beat: Size) {
   }
 }
 
-fn draw_message(edit frame: Frame, message: Message?) {
+// The question about quitting only covers the message, which is still there if she stays.
+fn draw_message(edit frame: Frame, app: App) {
   put(edit frame, 0, 18, "─".repeat(paint.columns), :earth)
-  _ = match (message else return) {
-    :news(text) | :reply(text) => paint.put_paragraph(edit frame, 1, 19, text)
-    :warning(text) => paint.put_paragraph(edit frame, 1, 19, text, :danger)
+  if app.pause is some(:asking_to_quit) {
+    _ = paint.put_paragraph(edit frame, 1, 19, quit_question, :danger)
+  } else if app.message is some(message) {
+    ink: Ink = if message.is_warning { :danger } else { :plain }
+    _ = paint.put_paragraph(edit frame, 1, 19, message.text, ink)
   }
 }
 

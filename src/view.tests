@@ -4,7 +4,6 @@ import ./clock
 import ./inks { ink_of }
 import ./morning
 import ./night { Night }
-import ./paint { Ink }
 import ./player
 import ./schedule { Call }
 import ./scripts { Script }
