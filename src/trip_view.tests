@@ -1,35 +1,22 @@
 // Trips as the player sees them. Most of these are the ticket's cases, which are all on night 4.
 import random
-import extra/term_ui as ui
-import ./inks { ink_of }
+import ./screen_helpers { down, ink_of, left, render, right, up }
 import ./night { Night }
 import ./scripts { Script }
-import ./view
 import ./village
 
-const up = "\x1b[A"
-const down = "\x1b[B"
-const right = "\x1b[C"
-const left = "\x1b[D"
-
-// Types these keys, and returns the screen.
-fn App.typed(edit self, keys: Str) -> Text {
-  var session = ui.Session.new((80, 24))
-  session.send_keys(keys, uses_alt: false)
-  session.render((edit provider) => with ui.View = edit provider { view.show(edit self) }).text()
-}
-
 // Moves to a call on the trip page, and presses Enter.
-fn App.enter_on(edit self, script: Script) -> Text {
-  row = @night.calls_ahead().find_where(call => call.script == script) else panic("it isn't listed")
-  @typed(up.repeat(Script.all.size) + down.repeat(row) + "\r")
+fn enter_on(edit app: App, script: Script) -> Text {
+  row = app.night.calls_ahead().find_where(call => call.script == script)
+    else panic("it isn't listed")
+  render(edit app, up.repeat(Script.all.size) + down.repeat(row) + "\r")
 }
 
 // Night 4 after these keys, with these calls added on the trip page, which is left open.
 fn planned(keys: Str, scripts: [Script]) -> App {
   var app = App.new(4)
-  _ = app.typed(keys + "p")
-  for script in scripts { _ = app.enter_on(script) }
+  _ = render(edit app, keys + "p")
+  for script in scripts { _ = enter_on(edit app, script) }
   app
 }
 
@@ -51,7 +38,7 @@ fn timing_in(screen: Str, script: Script) -> Text {
 
 test "the page lists every call as they open, with its places, reward, closing time and trip" {
   var app = App.new(4)
-  screen = app.typed("p")
+  screen = render(edit app, "p")
   expect screen.lines()[4..17].map(row => row.words().list().join(" ")) == [
     "> Take a couplet to Bà Nụ Scholar → Bà Nụ +8 husks 22:20 trip 17",
     "Hear of the Kitchen Gods Hall a story 22:20 trip 19",
@@ -71,78 +58,78 @@ test "the page lists every call as they open, with its places, reward, closing t
 
 test "Enter adds a call or removes it, and takes no time" {
   var app = App.new(4)
-  empty = app.typed("p")
-  screen = app.enter_on(:couplet)
+  empty = render(edit app, "p")
+  screen = enter_on(edit app, :couplet)
   expect row_of(screen, :couplet).starts_with("> 1 Take a couplet")
   expect timing_in(screen, :couplet) == "done 21:10" and timing_in(screen, :leaves) == "trip 24"
   expect app.night == App.new(4).night
-  expect app.enter_on(:couplet) == empty
+  expect enter_on(edit app, :couplet) == empty
 }
 
 test "a call in the trip shows its wait, and the longest fits" {
   var app = App.new(4)
-  _ = app.typed("p")
-  expect timing_in(app.enter_on(:melon), :melon) == "done 03:35, waits 79"
+  _ = render(edit app, "p")
+  expect timing_in(enter_on(edit app, :melon), :melon) == "done 03:35, waits 79"
 }
 
 test "a call that's too late can't be added" {
   var app = App.new(4)
-  _ = app.typed("p")
-  expect timing_in(app.enter_on(:stove), :stove) == "done 21:00"
-  screen = app.enter_on(:boat)
+  _ = render(edit app, "p")
+  expect timing_in(enter_on(edit app, :stove), :stove) == "done 21:00"
+  screen = enter_on(edit app, :boat)
   expect timing_in(screen, :boat) == "done 21:35" and timing_in(screen, :couplet) == "too late"
-  expect app.enter_on(:couplet).contains("That call would close before you could finish it.")
+  expect enter_on(edit app, :couplet).contains("That call would close before you could finish it.")
   expect app.trip.calls.map(call => call.script) == [:stove, :boat]
-  expect not app.enter_on(:boat).contains("would close")
+  expect not enter_on(edit app, :boat).contains("would close")
 }
 
 test "a call that becomes too late stays in the trip, and can be rescued" {
   var app = planned("", [:boat, :stove])
-  expect timing_in(app.typed(" ".repeat(9)), :stove) == "done 22:20"
-  late = app.typed(" ")
+  expect timing_in(render(edit app, " ".repeat(9)), :stove) == "done 22:20"
+  late = render(edit app, " ")
   expect row_of(late, :stove) == "> 2 Hear of the Kitchen Gods Hall a story 22:20 too late"
-  rescued = app.enter_on(:boat)
+  rescued = enter_on(edit app, :boat)
   expect row_of(rescued, :stove) == "1 Hear of the Kitchen Gods Hall a story 22:20 done 21:50"
 }
 
 test "a call leaves the trip and the page when it closes" {
   var app = planned("", [:boat, :stove])
-  expect app.typed(" ".repeat(27)).contains("Kitchen Gods") and app.trip.calls.size == 2
-  expect not app.typed(" ").contains("Kitchen Gods")
+  expect render(edit app, " ".repeat(27)).contains("Kitchen Gods") and app.trip.calls.size == 2
+  expect not render(edit app, " ").contains("Kitchen Gods")
   expect app.trip.calls.map(call => call.script) == [:boat]
 }
 
 test "a call that's finished by hand leaves the trip, and planning works in the lanes" {
   var app = App.new(1)
-  _ = app.typed("\t" + up + left + "  \rp")
-  expect timing_in(app.enter_on(:leaves), :leaves) == "done 20:35"
-  _ = app.typed("p\r")
+  _ = render(edit app, "\t" + up + left + "  \rp")
+  expect timing_in(enter_on(edit app, :leaves), :leaves) == "done 20:35"
+  _ = render(edit app, "p\r")
   expect app.trip.calls.size == 1
-  expect not app.typed("\rp").contains("Wash leaves") and app.trip.calls.is_empty()
+  expect not render(edit app, "\rp").contains("Wash leaves") and app.trip.calls.is_empty()
 }
 
 test "p or Tab goes back to where she was, and the help comes back to the page" {
   var app = App.new(4)
-  before = app.typed(each("", "\t"))
-  page = app.typed("p")
-  expect app.typed("? ") == page
-  expect app.typed(down + each("p", "\t")) == before
-  expect app.typed("p") == page
+  before = render(edit app, each("", "\t"))
+  page = render(edit app, "p")
+  expect render(edit app, "? ") == page
+  expect render(edit app, down + each("p", "\t")) == before
+  expect render(edit app, "p") == page
 }
 
 test "the pick stops at each end, and stays on its call as others close" {
   var app = App.new(4)
-  expect row_of(app.typed("p" + up), :couplet).starts_with(">")
-  expect row_of(app.typed(down.repeat(20)), :melon).starts_with(">")
-  expect row_of(app.typed(up.repeat(9) + " ".repeat(28)), :leaves).starts_with(">")
-  expect row_of(app.typed(" ".repeat(18)), :demons).starts_with(">")
+  expect row_of(render(edit app, "p" + up), :couplet).starts_with(">")
+  expect row_of(render(edit app, down.repeat(20)), :melon).starts_with(">")
+  expect row_of(render(edit app, up.repeat(9) + " ".repeat(28)), :leaves).starts_with(">")
+  expect row_of(render(edit app, " ".repeat(18)), :demons).starts_with(">")
 }
 
 test "once every call has closed the page is empty, and there's none in the morning" {
   var app = App.new(4)
-  expect app.typed(" ".repeat(114) + "p" + down + up + "\r").contains("Everyone is asleep.")
-  morning = app.typed(" ".repeat(6))
-  expect morning.contains("Dawn, after night 4") and app.typed("p") == morning
+  expect render(edit app, " ".repeat(114) + "p" + down + up + "\r").contains("Everyone is asleep.")
+  morning = render(edit app, " ".repeat(6))
+  expect morning.contains("Dawn, after night 4") and render(edit app, "p") == morning
 }
 
 const first_fire = "32" + right + "32"
@@ -150,45 +137,47 @@ const first_fire = "32" + right + "32"
 test "the trip line is on all three screens, and follows each piece that's laid" {
   var app = planned("", [:couplet])
   for keys in ["", "p", "\t", "\t"] {
-    expect line_in(app.typed(keys)) == "Trip 17 turns, home 21:25: loses 5"
+    expect line_in(render(edit app, keys)) == "Trip 17 turns, home 21:25: loses 5"
   }
 
-  expect line_in(app.typed("32")) == "Trip 17 turns, home 21:25: loses 1"
-  screen = app.typed(right + "32")
+  expect line_in(render(edit app, "32")) == "Trip 17 turns, home 21:25: loses 1"
+  screen = render(edit app, right + "32")
   expect line_in(screen) == "Trip 17 turns, home 21:25: 3 to spare"
   expect screen.starts_with(" 20:00")
-  expect line_in(app.typed("p\r")) == ""
+  expect line_in(render(edit app, "p\r")) == ""
 }
 
 test "a trip that's as long as the forecast has 0 to spare, and a longer one loses" {
   var app = planned(first_fire, [:couplet])
-  expect line_in(app.typed("   ")) == "Trip 17 turns, home 21:40: 0 to spare"
-  expect line_in(app.typed(" ")) == "Trip 17 turns, home 21:45: loses 1"
+  expect line_in(render(edit app, "   ")) == "Trip 17 turns, home 21:40: 0 to spare"
+  expect line_in(render(edit app, " ")) == "Trip 17 turns, home 21:45: loses 1"
 }
 
 test "0 to 3 to spare has the color of Hurry!, and 4 is green" {
   var app = planned(first_fire, [:couplet])
   expect ink_of(app, "3 to spare") == :flame
-  _ = app.typed("   ")
+  _ = render(edit app, "   ")
   expect ink_of(app, "0 to spare") == :flame
-  _ = app.typed("g".repeat(14))
+  _ = render(edit app, "g".repeat(14))
   expect ink_of(app, "Hurry!") == :flame
   expect ink_of(planned("323", [:couplet]), "4 to spare") == :good
 }
 
 test "the trip line adds up two calls, and counts those that are skipped" {
   var app = planned("", [:stove, :boat])
-  expect line_in(app.typed("")) == "Trip 26 turns, home 22:10: loses 14"
+  expect line_in(render(edit app, "")) == "Trip 26 turns, home 22:10: loses 14"
 
   app = planned("", [:boat, :stove])
-  expect line_in(app.typed(" ".repeat(10))) == "Trip 17 turns, home 22:15: loses 15, 1 too late"
-  expect line_in(app.enter_on(:boat)) == "Trip 19 turns, home 22:25: loses 17"
-  expect line_in(app.typed(" ".repeat(7))) == "Trip 0 turns, home 21:25: 0 to spare, 1 too late"
+  expect line_in(render(edit app, " ".repeat(10)))
+    == "Trip 17 turns, home 22:15: loses 15, 1 too late"
+  expect line_in(enter_on(edit app, :boat)) == "Trip 19 turns, home 22:25: loses 17"
+  expect line_in(render(edit app, " ".repeat(7)))
+    == "Trip 0 turns, home 21:25: 0 to spare, 1 too late"
 }
 
 test "a trip only loses the turns that don't simmer" {
   var app = planned(first_fire + "1", [:couplet])
-  screen = app.typed("")
+  screen = render(edit app, "")
   expect screen.contains("Simmers 10 turns, then it boils over")
   expect line_in(screen) == "Trip 17 turns, home 21:25: loses 2"
 }
@@ -197,29 +186,29 @@ const drying_fire = first_fire + right + "32" + right + "321" + right + "322"
 
 test "the trip line warns of scorching, and of burning the cakes" {
   var app = planned(drying_fire, [:demons])
-  expect line_in(app.typed("")) == "Trip 30 turns, home 22:30: loses 10, scorches 6, burnt!"
-  for script in [Script.demons, :stove, :boat] { _ = app.enter_on(script) }
-  expect line_in(app.typed("")) == "Trip 26 turns, home 22:10: loses 6, scorches 2"
+  expect line_in(render(edit app, "")) == "Trip 30 turns, home 22:30: loses 10, scorches 6, burnt!"
+  for script in [Script.demons, :stove, :boat] { _ = enter_on(edit app, script) }
+  expect line_in(render(edit app, "")) == "Trip 26 turns, home 22:10: loses 6, scorches 2"
 }
 
 test "burnt! goes by the whole night's scorching, and comes before the calls that are too late" {
   var app = planned(drying_fire, [:boat, :leaves])
-  expect line_in(app.typed(" ".repeat(26)))
+  expect line_in(render(edit app, " ".repeat(26)))
     == "Trip 7 turns, home 22:45: loses 7, scorches 4, burnt!, 1 too late"
   expect app.night.scorched == 2
-  expect line_in(app.typed(" ".repeat(10))) == "Trip 7 turns, home 23:35: loses 7, burnt!"
+  expect line_in(render(edit app, " ".repeat(10))) == "Trip 7 turns, home 23:35: loses 7, burnt!"
   expect app.night.scorched == 2 + 4
 }
 
 test "a trip that dawn would cut short is only counted until then" {
   var app = planned(" ".repeat(102), [])
-  expect timing_in(app.typed(""), :melon) == "trip 18"
-  screen = app.enter_on(:melon)
+  expect timing_in(render(edit app, ""), :melon) == "trip 18"
+  screen = enter_on(edit app, :melon)
   expect timing_in(screen, :melon) == "done 05:30"
   expect line_in(screen) == "Trip 18 turns, out at dawn: loses 18"
 
   app = planned(" ".repeat(101), [:melon])
-  expect line_in(app.typed("")) == "Trip 19 turns, home 06:00: loses 19"
+  expect line_in(render(edit app, "")) == "Trip 19 turns, home 06:00: loses 19"
 }
 
 // She lets the first fire die. Three turns later, an ember has lit one that simmers for 20 turns.
@@ -233,87 +222,88 @@ test "a simmer that lasts until dawn is enough for the night" {
     (102, "Trip 18 turns, out at dawn: enough for the night"),
   )
   var app = planned(" ".repeat(start - 3) + second_fire, [:melon])
-  expect line_in(app.typed("")) == line
+  expect line_in(render(edit app, "")) == line
 }
 
 // The couplet is planned, and she's back at a fire with 3 turns to spare.
 fn ready_to_go() -> App {
   var app = planned("", [:couplet])
-  _ = app.typed("p" + first_fire)
+  _ = render(edit app, "p" + first_fire)
   app
 }
 
 test "g takes her through the trip and home, and then spends nothing" {
   var app = ready_to_go()
-  screen = app.typed("g".repeat(17))
+  screen = render(edit app, "g".repeat(17))
   expect screen.starts_with(" 21:25") and screen.contains("Cooked 17/")
   expect screen.contains("husks ×28") and screen.contains("Simmers 3 turns")
   expect screen.contains("You're back at the pot.") and line_in(screen) == ""
 
   home = app.night
-  expect app.typed("g").contains("You're home, with no call left to do.") and app.night == home
-  expect app.typed(" ".repeat(120)).contains("20:20  Scholar  Took Bà Nụ her couplet")
+  expect render(edit app, "g").contains("You're home, with no call left to do.")
+    and app.night == home
+  expect render(edit app, " ".repeat(120)).contains("20:20  Scholar  Took Bà Nụ her couplet")
 }
 
 test "the other keys work along the way, and the trip line follows them" {
   var app = ready_to_go()
-  screen = app.typed("ggggg")
+  screen = render(edit app, "ggggg")
   expect line_in(screen) == "Trip 12 turns, home 21:25: 3 to spare"
   expect screen.contains("The old scholar's hands are too cold")
-  expect line_in(app.typed(" ")) == "Trip 12 turns, home 21:30: 2 to spare"
-  expect line_in(app.typed("\r")) == "Trip 11 turns, home 21:30: 2 to spare"
+  expect line_in(render(edit app, " ")) == "Trip 12 turns, home 21:30: 2 to spare"
+  expect line_in(render(edit app, "\r")) == "Trip 11 turns, home 21:30: 2 to spare"
 }
 
 test "g works on all three screens, and then shows the lanes, or the fire if she's home" {
   keys = each("", "\t", "p", "\tp")
   var app = ready_to_go()
-  expect app.typed(keys + "g").contains("a step toward home") and app.night.turn == 1
-  expect app.typed("p\rp" + keys + "g").contains("Woodpile") and app.night.turn == 2
-  expect app.typed(keys + "g").contains("Woodpile") and app.night.turn == 2
+  expect render(edit app, keys + "g").contains("a step toward home") and app.night.turn == 1
+  expect render(edit app, "p\rp" + keys + "g").contains("Woodpile") and app.night.turn == 2
+  expect render(edit app, keys + "g").contains("Woodpile") and app.night.turn == 2
 }
 
 test "g waits at the call's place until it opens" {
   var app = planned("", [:leaves])
-  expect app.typed("g".repeat(18)).contains("Five minutes pass.")
+  expect render(edit app, "g".repeat(18)).contains("Five minutes pass.")
   expect app.night.spot == village.Place.well.spot() and app.night.visits.is_empty()
-  expect app.typed("g").contains("has washed four")
+  expect render(edit app, "g").contains("has washed four")
 }
 
 test "g skips a call that's too late, and breaks ties between walks as h does" {
   var app = planned("", [:boat, :stove])
-  _ = app.typed(" ".repeat(10) + "g".repeat(10))
+  _ = render(edit app, " ".repeat(10) + "g".repeat(10))
   var by_hand = copy app
-  for _ in 0..7 { expect app.typed("g") == by_hand.typed("h") }
+  for _ in 0..7 { expect render(edit app, "g") == render(edit by_hand, "h") }
   expect app.night.is_at_home() and app.night.visits.all(visit => visit.script is :boat)
 }
 
 test "a trip that scorches the pot does so as it said" {
   var app = planned(drying_fire, [:stove, :boat])
-  screen = app.typed("g".repeat(26))
+  screen = render(edit app, "g".repeat(26))
   expect app.night.is_at_home() and screen.contains("Cooked 20/")
   expect screen.contains("Scorched 2/6")
 }
 
 test "dawn cuts a trip short, g does nothing in the morning, and the next night has no trip" {
   var app = planned(" ".repeat(102), [:melon])
-  morning = app.typed("g".repeat(18))
-  expect morning.contains("Heard how Mai An Tiêm") and app.typed("g") == morning
-  expect line_in(app.typed(each("r", "n"))) == "" and app.trip.calls.is_empty()
+  morning = render(edit app, "g".repeat(18))
+  expect morning.contains("Heard how Mai An Tiêm") and render(edit app, "g") == morning
+  expect line_in(render(edit app, each("r", "n"))) == "" and app.trip.calls.is_empty()
 }
 
 test "a trip says burnt! if even topping up at once would be the sixth scorching turn" {
   var app = planned(drying_fire + "   ", [:stove, :boat])
-  expect line_in(app.typed("")) == "Trip 26 turns, home 22:25: loses 9, scorches 5, burnt!"
-  halfway = app.typed("g".repeat(13))
+  expect line_in(render(edit app, "")) == "Trip 26 turns, home 22:25: loses 9, scorches 5, burnt!"
+  halfway = render(edit app, "g".repeat(13))
   expect line_in(halfway) == "Trip 13 turns, home 22:25: loses 9, scorches 5, burnt!"
-  expect app.typed("g".repeat(13)).contains("Scorched 5/6") and app.night.is_at_home()
-  expect app.typed("w").contains("Scorched 6/6")
+  expect render(edit app, "g".repeat(13)).contains("Scorched 5/6") and app.night.is_at_home()
+  expect render(edit app, "w").contains("Scorched 6/6")
 }
 
 test "it doesn't say burnt! if topping up is only the fifth" {
   var app = planned(drying_fire + "  ", [:stove, :boat])
-  expect line_in(app.typed("")) == "Trip 26 turns, home 22:20: loses 8, scorches 4"
-  expect app.typed("g".repeat(26) + "w").contains("Scorched 5/6")
+  expect line_in(render(edit app, "")) == "Trip 26 turns, home 22:20: loses 8, scorches 4"
+  expect render(edit app, "g".repeat(26) + "w").contains("Scorched 5/6")
 }
 
 // This one boils the pot dry too, but goes out sooner.
@@ -321,8 +311,8 @@ const brief_drying_fire = "32" + (right + "22").repeat(2) + (right + "32").repea
 
 test "it doesn't say burnt! if the fire is out after five scorching turns" {
   var app = planned(brief_drying_fire + "   ", [:stove, :boat])
-  expect line_in(app.typed("")) == "Trip 26 turns, home 22:25: loses 9, scorches 5"
-  expect app.typed("g".repeat(26) + "w").contains("Scorched 5/6")
+  expect line_in(render(edit app, "")) == "Trip 26 turns, home 22:25: loses 9, scorches 5"
+  expect render(edit app, "g".repeat(26) + "w").contains("Scorched 5/6")
 }
 
 // Once the first fire has died, an ember lights one that boils the pot dry.
@@ -331,8 +321,8 @@ const late_drying_fire =
 
 test "it doesn't say burnt! if dawn comes after five scorching turns" {
   var app = planned(" ".repeat(97) + late_drying_fire + "   ", [:melon])
-  expect line_in(app.typed("")) == "Trip 19 turns, home 06:00: loses 7, scorches 5"
-  expect app.typed("g".repeat(19)).contains("Wet rice in a leaf")
+  expect line_in(render(edit app, "")) == "Trip 19 turns, home 06:00: loses 7, scorches 5"
+  expect render(edit app, "g".repeat(19)).contains("Wet rice in a leaf")
   expect app.night.hearth.pot() is :scorching
 }
 
@@ -348,21 +338,24 @@ fn after_some_play(number: u32, edit rng: random.Rng) -> App {
   var app = App.new(number)
   fires = ["", first_fire, first_fire + "1", drying_fire]
   idle = if rng.below(2) == 0 { " ".repeat(rng.below(100)) + second_fire } else { "" }
-  _ = app.typed(idle + fires[rng.below(fires.size)])
+  _ = render(edit app, idle + fires[rng.below(fires.size)])
   strays = ["g", "ggggg", " ", "h", up, right, "\r"]
   for _ in 0..=rng.below(3) {
-    for _ in 0..rng.below(6) { _ = app.typed(strays[rng.below(strays.size)]) }
-    _ = app.typed("p" + List.filled_by(3, _ => down.repeat(rng.below(3)) + "\r").join("") + "p")
+    for _ in 0..rng.below(6) { _ = render(edit app, strays[rng.below(strays.size)]) }
+    _ = render(
+      edit app,
+      "p" + List.filled_by(3, _ => down.repeat(rng.below(3)) + "\r").join("") + "p",
+    )
   }
 
-  _ = app.typed(" ".repeat(rng.below(12)) + "p")
+  _ = render(edit app, " ".repeat(rng.below(12)) + "p")
   app
 }
 
 // Presses only g, from the trip page, and compares the night with all that the screen said.
 fn expect_trip_to_come_true(edit app: App) {
   if app.trip.calls.is_empty() { return }
-  screen = app.typed("")
+  screen = render(edit app, "")
   (start, calls) = (app.night, app.trip.calls)
   line = line_in(screen)
   turns = number_after(line, "Trip ")
@@ -428,13 +421,13 @@ test "a trip comes true as the pot boils dry, however much of that is before she
   set_time_limit(120s)
   fire = each(drying_fire, brief_drying_fire)
   var app = planned(fire, each([Script.stove, :boat][..], [:leaves]))
-  _ = app.typed(" ".repeat(each(0..=32)))
+  _ = render(edit app, " ".repeat(each(0..=32)))
   expect_trip_to_come_true(edit app)
 }
 
 test "a trip comes true as the pot boils dry close to dawn" {
   var app = planned(" ".repeat(each(95..=98)) + late_drying_fire, [:melon])
-  _ = app.typed(" ".repeat(each(1..=4)))
+  _ = render(edit app, " ".repeat(each(1..=4)))
   expect app.trip.calls.size == 1
   expect_trip_to_come_true(edit app)
 }
@@ -448,7 +441,7 @@ test "the trip line is green just when the trip will need no hurry" {
     (" ".repeat(97) + second_fire, Script.melon),
   )
   var app = planned(start, [script])
-  line = line_in(app.typed(" ".repeat(each(0..=12))))
+  line = line_in(render(edit app, " ".repeat(each(0..=12))))
   verdict = line.cut_text(": ").1?.cut(',').0 else panic("no verdict")
   ink = ink_of(app, verdict)
 
@@ -472,15 +465,16 @@ fn list_in(screen: Str) -> List<Text> {
 test "the lists put the trip's calls first, numbered" {
   var app = planned("", [:stove, :boat])
   first: List<Text> = ["1 ♪ Hall a story", "2 ! Ferry +6 logs", "! Scholar → Bà Nụ +8 husks"]
-  expect list_in(app.typed("p")) == first
-  expect list_in(app.typed("\t"))[..4] == first + ["! Well +6 straw"]
+  expect list_in(render(edit app, "p")) == first
+  expect list_in(render(edit app, "\t"))[..4] == first + ["! Well +6 straw"]
 }
 
 test "the list at the fire keeps its room for the calls that she could still finish" {
   var app = App.new(4)
-  expect list_in(app.typed(" ".repeat(14)))[0] == "! Scholar → Bà Nụ +8 husks"
-  expect list_in(app.typed(" ")) == ["♪ Hall a story", "! Ferry +6 logs", "! Well +6 straw"]
-  expect list_in(app.typed("  ")) == ["! Ferry +6 logs", "! Well +6 straw", "♪ Pagoda a story"]
+  expect list_in(render(edit app, " ".repeat(14)))[0] == "! Scholar → Bà Nụ +8 husks"
+  expect list_in(render(edit app, " ")) == ["♪ Hall a story", "! Ferry +6 logs", "! Well +6 straw"]
+  expect list_in(render(edit app, "  "))
+    == ["! Ferry +6 logs", "! Well +6 straw", "♪ Pagoda a story"]
 }
 
 test "the calls that she can't finish come last, unless they're in the trip" {
@@ -492,7 +486,7 @@ test "the calls that she can't finish come last, unless they're in the trip" {
     Call { script: :bell, opens: 0, closes: 9 },
   ]
   var app = App { night_number: 1, night: Night.new(copy calls[..]), screen: :scene(:lanes) }
-  expect list_in(app.typed("p" + down.repeat(3) + "\r p")) == [
+  expect list_in(render(edit app, "p" + down.repeat(3) + "\r p")) == [
     "1 ! Mill +8 husks",
     "! Well +6 straw",
     "! Pagoda +3 logs",
@@ -504,7 +498,7 @@ test "the calls that she can't finish come last, unless they're in the trip" {
 test "a trip of every call fits on all three screens" {
   calls = Script.all.map(script => Call { script, opens: 0, closes: clock.dawn })
   var app = App { night_number: 1, night: Night.new(calls) }
-  _ = app.typed(drying_fire + "p")
+  _ = render(edit app, drying_fire + "p")
   for script in [
     Script.leaves,
     :bell,
@@ -520,12 +514,12 @@ test "a trip of every call fits on all three screens" {
     :moon,
     :branch,
   ] {
-    _ = app.enter_on(script)
+    _ = enter_on(edit app, script)
   }
 
-  page = app.typed(" ".repeat(7))
+  page = render(edit app, " ".repeat(7))
   expect row_of(page, :branch)
     == ">13 Carry blossom to the hall Garden → Hall +6 logs 06:00 done 05:20"
   line = " Trip 112 turns, home 05:55: loses 99, scorches 6, burnt! ─"
-  for keys in ["", "p", "\t"] { expect app.typed(keys).contains(line) }
+  for keys in ["", "p", "\t"] { expect render(edit app, keys).contains(line) }
 }

@@ -1,24 +1,12 @@
-// A Session runs the view with no terminal.
 import random
 import ./clock
-import ./inks { ink_of }
+import ./screen_helpers { Window, down, ink_of, left, render, right, up }
 import ./morning
 import ./night { Night }
 import ./player
 import ./schedule { Call }
 import ./scripts { Script }
 import ./village { Place, Spot }
-
-const up = "\x1b[A"
-const down = "\x1b[B"
-const right = "\x1b[C"
-const left = "\x1b[D"
-
-fn render(edit app: App, keys: Str, size: (Int, Int) = (80, 24)) -> Text {
-  var session = ui.Session.new(size)
-  session.send_keys(keys, uses_alt: false)
-  session.render((edit provider) => with ui.View = edit provider { show(edit app) }).text()
-}
 
 // Returns the text on the screen after these keys are typed at the start of a night.
 fn screen_after(keys: Str) -> Text {
@@ -224,17 +212,10 @@ test "the list's numbers come true, and turn red just when it's too late to fini
   closes = rehearsal.turn + spare
   var app = App { night_number: 1, night: Night.new([Call { script, opens: 0, closes }]) }
   walk_to(edit app.night, start.spot())
-  var frame = Frame.new((80, 24))
-  draw(edit frame, app, 0)
   timing = "{closes - set_out} left"
-  expect frame.text()
+  expect render(edit app, "")
     .contains(" {arrived - set_out} away, takes {rehearsal.turn - arrived}, {timing}")
-  is_red = frame.runs().any(
-    row => row.any(
-      run => run.text == timing and run.style.color == :numbered(paint.Ink.danger.number)
-    )
-  )
-  expect is_red == (spare < 0)
+  expect ink_of(app, timing) == if spare < 0 { :danger } else { :faint }
 }
 
 test "the list says where a call is, what it takes and what it gives" {
@@ -355,11 +336,10 @@ test "the help explains trips and burning, and ends above its keys" {
 }
 
 test "Shift-Tab, Ctrl-A and Alt-X leave the help open, and a plain key closes it" {
-  var app = App { ..App.new(4), pause: :help }, session = ui.Session.new((80, 24))
+  var app = App { ..App.new(4), pause: :help }
   help = render(edit app, "")
-  session.send_keys(each("\x1b[Z", "\x01", "\x1bx"))
-  frame = session.render((edit provider) => with ui.View = edit provider { show(edit app) })
-  expect frame.text() == help and help.contains("Any key go to the pot")
+  expect help.contains("Any key go to the pot")
+  expect render(edit app, each("\x1b[Z", "\x01", "\x1bx")) == help
   expect render(edit app, "z").starts_with(" 20:00")
 }
 
@@ -464,11 +444,10 @@ test "in a window that's too small, q asks where she can see it, and y quits" {
 }
 
 test "the keys stop and start as the window is resized" {
-  var app = App.new(1), session = ui.Session.new((80, 24))
+  var app = App.new(1), window = Window.new()
   for (size, turn) in [((80, 24), 1), ((79, 24), 1), ((100, 30), 2), ((0, 0), 2), ((80, 24), 3)] {
-    session.resize(size)
-    session.send_keys(" ")
-    _ = session.render((edit provider) => with ui.View = edit provider { show(edit app) })
+    window.resize(size)
+    _ = window.frame_after(edit app, " ")
     expect (size, app.night.turn) == (size, turn)
   }
 }
