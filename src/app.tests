@@ -1,4 +1,5 @@
 import random
+import ./walk_helpers { take_step, walk_to }
 
 const keys: [Key] = [
   :up,
@@ -209,20 +210,11 @@ test "where three calls meet, each digit picks its own" {
   (digit, script) = each(('1', Script.calf), ('2', Script.couplet), ('3', Script.prince))
   var tonight =
     Night.new(Script.all.map(other => schedule.Call { script: other, opens: 0, closes: 99 }))
-  for errand in [Script.calf, :couplet, :couplet] {
-    (place, _) = tonight.next_step(errand) else panic("it isn't finished")
-    walk_to(edit tonight, place)
-    tonight.act(:join(errand))
-  }
-
+  for errand in [Script.calf, :couplet, :couplet] { take_step(edit tonight, errand) }
   walk_to(edit tonight, :widow)
   var app = App { night_number: 1, night: tonight, screen: :scene(:lanes) }
   app.press(:char(Char(digit)))
   expect app.night.visits[3..].map(visit => visit.script) == [script]
-}
-
-fn walk_to(edit tonight: Night, place: village.Place) {
-  while village.way(tonight.spot, place.spot()) is some(direction) { tonight.act(:walk(direction)) }
 }
 
 test "in the morning, the night's keys leave the record as it is" {

@@ -1,5 +1,6 @@
 import ./schedule { Call }
 import ./village { Place }
+import ./walk_helpers { walk_to }
 
 test "the cakes are judged by the turns that simmered" {
   expect [0, 53, 54, 89, 90, 107, 108, 120].map(cooked => cakes_after(cooked, 0))
@@ -8,7 +9,7 @@ test "the cakes are judged by the turns that simmered" {
 }
 
 fn visit(edit tonight: Night, place: Place, script: Script, steps: Int) {
-  while village.way(tonight.spot, place.spot()) is some(direction) { tonight.act(:walk(direction)) }
+  walk_to(edit tonight, place)
   for _ in 0..steps { tonight.act(:join(script)) }
 }
 

@@ -1,4 +1,5 @@
 import ./sketch { sketch_of, stack_of }
+import ./walk_helpers { walk_to }
 
 fn night_with(sketch: Str, water: hearth.Water = hearth.full_pot) -> Night {
   Night { ..Night.new([]), hearth: Hearth { stack: stack_of(sketch), water } }
@@ -154,18 +155,14 @@ test "the fire burns on while she walks, and can't be tended until she's back" {
   night.act(:tend(:top_up))
 }
 
-fn Night.walk_to(edit self, place: Place) {
-  while village.way(@spot, place.spot()) is some(direction) { @act(:walk(direction)) }
-}
-
 test "an errand's steps are taken in order, each at its place, and the gift comes once at the end" {
   var night = Night.new([Call { script: :calf, opens: 0, closes: 50 }])
   straw = night.woodpile.count(:straw)
-  night.walk_to(:widow)
+  walk_to(edit night, :widow)
   expect night.act(:join(:calf)) fails :not_called
   for place in [Place.buffalo, Place.widow, Place.buffalo] {
     expect night.woodpile.count(:straw) == straw
-    night.walk_to(place)
+    walk_to(edit night, place)
     night.act(:join(:calf))
     expect night.act(:join(:calf)) fails :not_called
   }
@@ -177,7 +174,7 @@ test "an errand's steps are taken in order, each at its place, and the gift come
 
 test "a call can only be joined while it's open" {
   var night = Night.new([Call { script: :leaves, opens: 3, closes: 5 }])
-  night.walk_to(:well)
+  walk_to(edit night, :well)
   expect night.act(:join(:leaves)) fails :not_called
   night.wait(1)
   night.act(:join(:leaves))
@@ -189,9 +186,9 @@ test "a call can only be joined while it's open" {
 test "she can leave a story, and come back for the rest" {
   var night = Night.new([Call { script: :prince, opens: 0, closes: 50 }])
   for _ in 0..5 {
-    night.walk_to(:widow)
+    walk_to(edit night, :widow)
     night.act(:join(:prince))
-    night.walk_to(:home)
+    walk_to(edit night, :home)
   }
 
   expect night.next_step(:prince) is none

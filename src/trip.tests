@@ -1,6 +1,7 @@
 import random
 import ./scripts { Script }
 import ./village { Direction }
+import ./walk_helpers { walk_to }
 
 fn call_of(script: Script, opens: Turn, closes: Turn) -> Call { Call { script, opens, closes } }
 
@@ -42,16 +43,11 @@ test "a trip is only counted until dawn, and one that ends just then isn't cut s
   expect (plan.home, plan.turns) == (home, turns)
 }
 
-// A slow model, from the ticket's words. She acts each call out on a copy of the night.
-fn walk_to(edit tonight: Night, spot: Spot) {
-  while village.way(tonight.spot, spot) is some(direction) { tonight.act(:walk(direction)) }
-}
-
 // Returns the turns that she waited, and fails if the call closes first.
 fn answer(edit tonight: Night, call: Call) -> Int {
   var waits = 0
   while tonight.next_step(call.script) is some((place, _)) {
-    walk_to(edit tonight, place.spot())
+    walk_to(edit tonight, place)
     while tonight.turn < call.opens {
       tonight.act(:wait)
       waits += 1
@@ -63,6 +59,7 @@ fn answer(edit tonight: Night, call: Call) -> Int {
   waits
 }
 
+// A slow model of a timetable. She acts each call out on a copy of the night.
 fn acted_out(start: Night, calls: [Call]) -> Timetable {
   var tonight = copy start, legs = List<Leg?>()
   for call in calls {
@@ -76,7 +73,7 @@ fn acted_out(start: Night, calls: [Call]) -> Timetable {
     legs.push(Leg { waits, end: Position { spot: tonight.spot, turn: tonight.turn } })
   }
 
-  walk_to(edit tonight, village.home) catch _ {}
+  walk_to(edit tonight, :home) catch _ {}
   home: Turn? = if tonight.is_at_home() { tonight.turn } else { none }
   Timetable { legs, home, turns: tonight.turn - start.turn }
 }

@@ -7,6 +7,7 @@ import ./player
 import ./schedule { Call }
 import ./scripts { Script }
 import ./village { Place, Spot }
+import ./walk_helpers { take_step, walk_to }
 
 // Returns the text on the screen after these keys are typed at the start of a night.
 fn screen_after(keys: Str) -> Text {
@@ -17,17 +18,6 @@ fn screen_after(keys: Str) -> Text {
 fn screen_of(take tonight: Night) -> Text {
   var app = App { night_number: 1, night: tonight }
   render(edit app, "")
-}
-
-fn walk_to(edit tonight: Night, spot: Spot) {
-  while village.way(tonight.spot, spot) is some(direction) { tonight.act(:walk(direction)) }
-}
-
-// Walks to the next step of an errand or a story, and takes it.
-fn take_step(edit tonight: Night, script: Script) {
-  (place, _) = tonight.next_step(script) else panic("it isn't finished")
-  walk_to(edit tonight, place.spot())
-  tonight.act(:join(script))
 }
 
 test "the fire burns down a turn at a time" {
@@ -76,7 +66,7 @@ test "once the pot has scorched, the top rows count those turns, wherever she is
 
   var app = App.new(1)
   _ = render(edit app, feeding_straw(11) + "\t")
-  walk_to(edit app.night, each(Place.all).spot())
+  walk_to(edit app.night, each(Place.all))
   row = render(edit app, "").lines()[2]
   expect row.contains(" Scorched {app.night.scorched}/6")
   expect row.contains("^ home ") == not app.night.is_at_home()
@@ -159,7 +149,7 @@ fn map_cell(screen: Str, spot: Spot, across: Int, below: Int) -> Char {
 test "wherever she walks, the map shows her, and just the lanes that she can take" {
   var app = App.new(1)
   app.screen = :scene(:lanes)
-  walk_to(edit app.night, each(Place.all).spot())
+  walk_to(edit app.night, each(Place.all))
   goal = each(Place.all).spot()
   while village.way(app.night.spot, goal) is some(step) {
     app.night.act(:walk(step))
@@ -203,15 +193,15 @@ test "a call is on the map while it's open, and in the list until it closes" {
 test "the list's numbers come true, and turn red just when it's too late to finish" {
   (script, start, spare) = (each(Script.all), each(Place.home, Place.ferry), each(-1, 0))
   var rehearsal = Night.new([Call { script, opens: 0, closes: clock.dawn }])
-  walk_to(edit rehearsal, start.spot())
+  walk_to(edit rehearsal, start)
   set_out = rehearsal.turn
-  walk_to(edit rehearsal, script.steps()[0].0.spot())
+  walk_to(edit rehearsal, script.steps()[0].0)
   arrived = rehearsal.turn
   for _ in script.steps() { take_step(edit rehearsal, script) }
 
   closes = rehearsal.turn + spare
   var app = App { night_number: 1, night: Night.new([Call { script, opens: 0, closes }]) }
-  walk_to(edit app.night, start.spot())
+  walk_to(edit app.night, start)
   timing = "{closes - set_out} left"
   expect render(edit app, "")
     .contains(" {arrived - set_out} away, takes {rehearsal.turn - arrived}, {timing}")
@@ -254,7 +244,7 @@ test "where there's a choice, Enter carries on with what she chose" {
 test "on night 96, all three choices at Bà Nụ's can be read" {
   var app = App.new(96)
   for script in [Script.calf, :couplet, :couplet] { take_step(edit app.night, script) }
-  walk_to(edit app.night, Place.widow.spot())
+  walk_to(edit app.night, Place.widow)
   screen = render(edit app, "\t")
   expect screen.contains("1 Find Anh Tuấn's calf 1/3")
   expect screen.contains("Enter Take a couplet to Bà Nụ 2/3")
@@ -288,10 +278,7 @@ test "the morning has room for every call, in the order that she began them" {
   var diary = List<Text>()
   for script in round {
     (place, _) = script.steps()[0]
-    while village.way(tonight.spot, place.spot()) is some(direction) {
-      tonight.act(:walk(direction))
-    }
-
+    walk_to(edit tonight, place)
     time = clock.time_of(tonight.turn)
     diary.push("{time} {place.title} {script.title}: left after 1 of {script.steps().size}.")
     tonight.act(:join(script))
@@ -411,7 +398,7 @@ test "near dawn, the way home comes true wherever she is, and whatever the fire 
   lit = left + left + "e1" + (right + "22").repeat(2)
   var app = App.new(4)
   _ = render(edit app, " ".repeat(105) + each("", lit, lit + (right + "32").repeat(2)) + "\t")
-  walk_to(edit app.night, each(Place.all).spot())
+  walk_to(edit app.night, each(Place.all))
   while not app.night.is_at_home() and not app.night.is_over() {
     expect_way_home_to_come_true(app)
     app.press(:char(' '))
@@ -526,7 +513,7 @@ test "whichever calls meet at a place, each is shown whole, and so are the keys"
     for _ in 0..each(0..=script.steps().size) { take_step(edit tonight, script) }
   }
 
-  walk_to(edit tonight, place.spot())
+  walk_to(edit tonight, place)
   var app = App { night_number: 1, night: tonight, screen: :scene(:lanes) }
   expect_nothing_cut_off(app)
   screen = render(edit app, "")
@@ -570,10 +557,7 @@ test "every line of every errand and story is shown whole" {
   }
 
   for (place, line) in script.steps() {
-    while village.way(app.night.spot, place.spot()) is some(direction) {
-      app.night.act(:walk(direction))
-    }
-
+    walk_to(edit app.night, place)
     screen = render(edit app, "\r").lines()
     expect screen[19..21].map(row => row.trim()).join(" ").contains(line)
   }
