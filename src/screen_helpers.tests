@@ -37,3 +37,9 @@ pub fn ink_of(app: App, words: Str) -> Ink? {
   run = try runs.last_where(other => other.text.contains(words))
   Ink.all.first_where(ink => run.style.color == :numbered(ink.number))
 }
+
+// Returns the text on the screen after these keys are typed at the start of night 1.
+pub fn screen_after(keys: Str) -> Text {
+  var app = App.new(1)
+  render(edit app, keys)
+}

@@ -1,6 +1,6 @@
 import random
 import ./clock
-import ./screen_helpers { Window, down, ink_of, left, render, right, up }
+import ./screen_helpers { Window, down, ink_of, left, render, right, screen_after, up }
 import ./morning
 import ./night { Night }
 import ./player
@@ -9,135 +9,13 @@ import ./scripts { Script }
 import ./village { Place, Spot }
 import ./walk_helpers { take_step, walk_to }
 
-// Returns the text on the screen after these keys are typed at the start of a night.
-fn screen_after(keys: Str) -> Text {
-  var app = App.new(1)
-  render(edit app, keys)
-}
-
 fn screen_of(take tonight: Night) -> Text {
   var app = App { night_number: 1, night: tonight }
   render(edit app, "")
 }
 
-test "the fire burns down a turn at a time" {
-  expect screen_after("").contains("log  6")
-  expect screen_after("  ").contains("log  4")
-}
-
-test "the forecast counts down, and says when the simmer has stopped" {
-  expect screen_after("").contains("Simmers 12 turns, then it is too cool")
-  expect screen_after(" ".repeat(11)).contains("Simmers 1 turn,")
-  expect screen_after(" ".repeat(12)).contains("No simmer! The fire is out")
-  expect screen_after(" ".repeat(12) + "e").contains("No simmer! The pot is too cool.")
-}
-
-test "the top rows give the time, the water, the heat and its chart" {
-  rows = screen_after("  ").lines().map(row => row.words().list().join(" "))
-  expect rows[0] == "20:10 Dawn in 118 Cooked 2/108 Water 30 Heat 5 (simmer 3-10)"
-
-  // The heat is 5, then 7 once the second husks catch, 5 once the logs change over, and last 3.
-  expect rows[1] == "Simmers 10 turns, then it is too cool ▃▄▄▄▃▃▃▂▂▂" + "·".repeat(26)
-}
-
-test "the forecast warns of boiling over, and those turns don't cook" {
-  // Straw on both of Grandmother's piles takes the heat from 5 to 9, 13 and 11.
-  straw = left + "1" + left + "1"
-  expect screen_after(straw).contains("Simmers 2 turns, then it boils over")
-  expect screen_after(straw + "  ").contains("No simmer! The pot boils over.")
-  boiled = screen_after(straw + "    ")
-  expect boiled.contains("Cooked 2/") and boiled.contains("Water 24")
-}
-
-// Each straw is laid in the last turn of the piece before it, and makes the fire two turns longer.
-fn feeding_straw(count: Size) -> Text { left + " ".repeat(11) + "1  ".repeat(count) }
-
-test "a pot that's never topped up boils dry as forecast, and six turns of that burn the cakes" {
-  expect screen_after(feeding_straw(10) + "1").contains("Simmers 1 turn, then it boils dry")
-  expect screen_after(feeding_straw(11)).contains("No simmer! The pot boils dry.")
-  expect screen_after(feeding_straw(12) + " ".repeat(120)).contains("Wet rice in a leaf")
-  burnt = screen_after(feeding_straw(13) + " ".repeat(120))
-  expect burnt.contains("Burnt to the pot") and burnt.contains("Simmered 32 of 120 turns")
-}
-
-test "once the pot has scorched, the top rows count those turns, wherever she is" {
-  expect not screen_after(feeding_straw(10) + "1 ").contains("Scorched")
-  expect screen_after(feeding_straw(11)).lines()[2].trim() == "Scorched 1/6"
-
-  var app = App.new(1)
-  _ = render(edit app, feeding_straw(11) + "\t")
-  walk_to(edit app.night, each(Place.all))
-  row = render(edit app, "").lines()[2]
-  expect row.contains(" Scorched {app.night.scorched}/6")
-  expect row.contains("^ home ") == not app.night.is_at_home()
-}
-
-test "Grandmother's advice makes the simmer longer, and taking the fuel back undoes that" {
-  expect screen_after("32").contains("Simmers 16 turns")
-  expect screen_after("32xx") == screen_after("")
-}
-
-test "the woodpile shows what each piece would add" {
-  expect screen_after("3")
-    .lines()
-    .any(line => line.contains("husks ×22") and line.contains("+4 turns"))
-}
-
-// Returns what the woodpile says under "if laid here", for straw, husks and a log.
-fn gains_in(screen: Str) -> List<Text> {
-  [4, 6, 8].map(row => screen.lines()[row].cut_text("×").1?.cut(' ').1?.trim() else "")
-}
-
-test "a piece can shorten the simmer or add nothing, and a full pile has no numbers" {
-  var app = App.new(4)
-  expect gains_in(render(edit app, left)) == ["-8 turns", "+0 turns", "+6 turns"]
-  expect ink_of(app, "-8 turns") == :danger
-  expect gains_in(render(edit app, "1")) == ["", "", ""]
-}
-
-test "a piece says when it will catch" {
-  expect screen_after("").contains("in 3") and not screen_after("").contains("never")
-  expect screen_after(right + "3").contains("never")
-}
-
-test "looking ahead shows the future, and spends no time" {
-  expect screen_after(up.repeat(3) + down).contains("log  4")
-  expect screen_after(up.repeat(3) + down).contains("20:00")
-  expect screen_after(up + "32") == screen_after("32")
-}
-
-test "she can look 32 turns ahead at most, and picking a pile ends the look" {
-  var app = App.new(4)
-  expect render(edit app, up.repeat(40)).contains("Left alone for 32 turns: heat 0")
-  screen = render(edit app, down)
-  expect screen.contains("Left alone for 31 turns: heat 0") and screen.starts_with(" 20:00")
-  expect not render(edit app, right).contains("Left alone")
-}
-
-test "the pick follows the tongs, and stops at the edge" {
-  expect screen_after("3" + ".".repeat(9) + "x") == screen_after(right.repeat(9))
-}
-
 test "a refusal says why" {
   expect screen_after(left.repeat(9) + "x").contains("That's alight")
-}
-
-test "in the lanes, the screen says when to turn back" {
-  out = "\t" + up + left
-  expect screen_after(out).contains("Home is 2 turns away: 8 to spare")
-  expect not screen_after(out + " ".repeat(4)).contains("Hurry!")
-  expect screen_after(out + " ".repeat(5)).contains("3 to spare. Hurry!")
-  expect screen_after(out + " ".repeat(8)).contains("0 to spare. Hurry!")
-  expect screen_after(out + " ".repeat(9)).contains("1 too many!")
-}
-
-test "turning back with 0 to spare loses no simmer, and h stops at the pot" {
-  screen = screen_after("\t" + up + left + " ".repeat(8) + "hhhh")
-  expect screen.contains("21:00") and screen.contains("Cooked 12/") and screen.contains("Woodpile")
-}
-
-test "she can think about the fire from the lanes, but not touch it" {
-  expect screen_after("\t" + up + "\t3").contains("You can't reach the fire from here.")
 }
 
 // Returns the character that's this far from a spot on the map.
@@ -352,57 +230,6 @@ test "declining to quit leaves the trip page open, with its pick and its way bac
   page = render(edit app, " \tp" + down + "qn")
   expect page.contains("Plan a trip") and page.contains(">   Hear of the Kitchen Gods")
   expect render(edit app, "\t").contains("a step toward home")
-}
-
-test "nobody is told to hurry home if the simmer will last until dawn" {
-  trip = "e1\t" + up + left
-  expect screen_after(" ".repeat(115) + trip).contains("1 too many!")
-  lasting = screen_after(" ".repeat(116) + trip)
-  expect lasting.contains("enough for the night") and not lasting.contains("too many")
-}
-
-// Returns what the top rows say about the way home, which is to the left of the chart.
-fn way_home_in(screen: Str) -> Text { screen.lines()[2].first_bytes(43).trim() }
-
-test "if dawn will come before she could be home, the way home says so" {
-  var app = App.new(4)
-  in_time = render(edit app, " ".repeat(112) + "\t" + right + right + down + right)
-  expect in_time.starts_with(" 05:40")
-  expect way_home_in(in_time) == "Home is 4 turns away: 4 too many!"
-  expect way_home_in(render(edit app, right)) == "Home is 5 turns away: out at dawn"
-  last = render(edit app, right + down)
-  expect last.starts_with(" 05:55") and way_home_in(last) == "Home is 7 turns away: out at dawn"
-  expect ink_of(app, "out at dawn") == :plain
-}
-
-// Turns back now, and compares what happens with what the top rows said.
-fn expect_way_home_to_come_true(app: App) {
-  var walker = copy app
-  (start, said) = (app.night, way_home_in(render(edit walker, "")))
-  while not walker.night.is_at_home() and not walker.night.is_over() { walker.press(:char('h')) }
-
-  end = walker.night
-  distance = "Home is {clock.turns(village.distance(start.spot, village.home))} away"
-  if not end.is_at_home() {
-    expect said == "{distance}: out at dawn" and ink_of(app, "out at dawn") == :plain
-  } else if start.simmers_until_dawn() {
-    expect said == distance
-  } else {
-    has_lost = end.cooked - start.cooked < end.turn - start.turn
-    expect said.starts_with(distance)
-      and said.contains(if has_lost { "too many!" } else { "spare" })
-  }
-}
-
-test "near dawn, the way home comes true wherever she is, and whatever the fire is doing" {
-  lit = left + left + "e1" + (right + "22").repeat(2)
-  var app = App.new(4)
-  _ = render(edit app, " ".repeat(105) + each("", lit, lit + (right + "32").repeat(2)) + "\t")
-  walk_to(edit app.night, each(Place.all))
-  while not app.night.is_at_home() and not app.night.is_over() {
-    expect_way_home_to_come_true(app)
-    app.press(:char(' '))
-  }
 }
 
 test "in a larger window, the game is centered" {
