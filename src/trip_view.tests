@@ -1,7 +1,7 @@
 // Trips as the player sees them. Most of these are the ticket's cases, which are all on night 4.
 import random
-import ./screen_helpers { down, ink_of, left, render, right, up }
 import ./night { Night }
+import ./screen_helpers { down, ink_of, left, render, right, up }
 import ./scripts { Script }
 import ./village
 

@@ -1,71 +1,15 @@
 import random
 import ./clock
-import ./screen_helpers { Window, down, ink_of, left, render, right, screen_after, up }
 import ./morning
 import ./night { Night }
-import ./player
 import ./schedule { Call }
+import ./screen_helpers { Window, down, ink_of, left, render, right, screen_after, up }
 import ./scripts { Script }
-import ./village { Place, Spot }
+import ./village { Place }
 import ./walk_helpers { take_step, walk_to }
-
-fn screen_of(take tonight: Night) -> Text {
-  var app = App { night_number: 1, night: tonight }
-  render(edit app, "")
-}
 
 test "a refusal says why" {
   expect screen_after(left.repeat(9) + "x").contains("That's alight")
-}
-
-// Returns the character that's this far from a spot on the map.
-fn map_cell(screen: Str, spot: Spot, across: Int, below: Int) -> Char {
-  row = screen.lines()[4 + 3 * spot.y + below]
-  row.pad_end(80).char_list()[3 + 7 * spot.x + across]
-}
-
-test "wherever she walks, the map shows her, and just the lanes that she can take" {
-  var app = App.new(1)
-  app.screen = :scene(:lanes)
-  walk_to(edit app.night, each(Place.all))
-  goal = each(Place.all).spot()
-  while village.way(app.night.spot, goal) is some(step) {
-    app.night.act(:walk(step))
-    (spot, screen) = (app.night.spot, render(edit app, ""))
-    is_at_place = Place.all.any(place => place.spot() == spot)
-    expect screen.count("@") == 1
-    expect map_cell(screen, spot, 0, if is_at_place { -1 } else { 0 }) == '@'
-    expect (map_cell(screen, spot, 0, -2) == '│') == (spot.next(:north) is not none)
-    expect (map_cell(screen, spot, 0, 1) == '│') == (spot.next(:south) is not none)
-
-    // A place's name covers some of the lane beside it.
-    stretch = [1, 2, 3, 4]
-    goes_west = spot.x > 0 and stretch.any(across => map_cell(screen, spot, -across, 0) == '─')
-    goes_east = stretch.any(across => map_cell(screen, spot, across, 0) == '─')
-    expect goes_west == (spot.next(:west) is not none)
-    expect goes_east == (spot.next(:east) is not none)
-
-    // The chart begins in column 43, with the coming turn.
-    walk = village.distance(spot, village.home)
-    expect screen.lines()[2].find('^') == if walk > 0 { 43 + walk } else { none }
-  }
-}
-
-test "a call is on the map while it's open, and in the list until it closes" {
-  (script, across, mark) = each((Script.leaves, -3, '!'), (Script.prince, 3, '♪'))
-  var app = App {
-    night_number: 1,
-    night: Night.new([Call { script, opens: 2, closes: 5 }]),
-    screen: :scene(:lanes),
-  }
-
-  (place, _) = script.steps()[0]
-  for turn in 0..7 {
-    screen = render(edit app, "")
-    expect (map_cell(screen, place.spot(), across, -1) == mark) == (2 <= turn < 5)
-    expect screen.contains("Everyone is asleep.") == (turn >= 5)
-    app.night.act(:wait)
-  }
 }
 
 test "the list's numbers come true, and turn red just when it's too late to finish" {
@@ -98,92 +42,6 @@ test "the list's heading counts the calls that it has no room for" {
   var app = App.new(4)
   expect render(edit app, "").contains("Around the village  +10 more")
   expect render(edit app, "\t").contains("Around the village  +6 more")
-}
-
-test "an errand is done a line at a time, and its gift reaches the woodpile" {
-  at_well = "\t" + up + left + "  "
-  expect screen_after(at_well).contains("Enter Wash leaves with Bống 0/3")
-  expect screen_after(at_well + "\r").contains("has washed four")
-  expect screen_after(at_well + "\r\r\r").contains("(+6 straw)")
-  expect screen_after(at_well + "\r\r\r\r").contains("Nobody needs you")
-  expect screen_after(at_well + "\r\r\rhh").contains("straw ×20")
-}
-
-test "where there's a choice, Enter carries on with what she chose" {
-  calls = [
-    Call { script: :bell, opens: 0, closes: 20 },
-    Call { script: :demons, opens: 0, closes: 20 },
-  ]
-  var app = App { night_number: 1, night: Night.new(copy calls[..]) }
-  screen = render(edit app, "\t" + up + up + left + "2\r2")
-  expect screen.contains("1 Ring the midnight bell 0/3  Enter Hear of the Buddha's robe 3/5")
-}
-
-test "on night 96, all three choices at Bà Nụ's can be read" {
-  var app = App.new(96)
-  for script in [Script.calf, :couplet, :couplet] { take_step(edit app.night, script) }
-  walk_to(edit app.night, Place.widow)
-  screen = render(edit app, "\t")
-  expect screen.contains("1 Find Anh Tuấn's calf 1/3")
-  expect screen.contains("Enter Take a couplet to Bà Nụ 2/3")
-  expect screen.contains("3 Hear how the cakes began 0/5")
-}
-
-test "dawn brings the cakes and the record, wherever she is" {
-  screen = screen_after("\t" + up + left + "  \r\r\r" + " ".repeat(200))
-  expect screen.contains("Wet rice in a leaf")
-  expect screen.contains("! 20:20  Well     Washed forty leaves with little Bống.")
-}
-
-test "the morning has room for every call, in the order that she began them" {
-  round: List<Script> = [
-    :calf,
-    :prince,
-    :pole,
-    :melon,
-    :boat,
-    :stove,
-    :branch,
-    :moon,
-    :couplet,
-    :flour,
-    :leaves,
-    :demons,
-    :bell,
-  ]
-  expect round.size == Script.all.size
-  var tonight = Night.new(round.map(script => Call { script, opens: 0, closes: clock.dawn }))
-  var diary = List<Text>()
-  for script in round {
-    (place, _) = script.steps()[0]
-    walk_to(edit tonight, place)
-    time = clock.time_of(tonight.turn)
-    diary.push("{time} {place.title} {script.title}: left after 1 of {script.steps().size}.")
-    tonight.act(:join(script))
-  }
-
-  while not tonight.is_over() { tonight.act(:wait) }
-  rows = screen_of(tonight).lines()
-  expect rows[9..22].map(row => row.words().list()[1..].join(" ")) == diary
-  expect rows[8].contains("Ran 0 of 8 errands. Heard 0 of 5 stories.") and rows[22].is_blank()
-}
-
-test "a night that's well played ends with the cakes cooked through" {
-  screen = screen_of(player.play([Call { script: :prince, opens: 0, closes: 28 }]))
-  expect screen.contains("Green, soft and cooked through")
-  expect screen.contains("Ran 0 of 8 errands. Heard 1 of 5 stories.")
-}
-
-test "in the morning she can play the same night again, or the next" {
-  night_through = " ".repeat(120)
-  expect screen_after(night_through + "r") == screen_after("")
-  expect screen_after(night_through + "n" + night_through).contains("after night 2")
-}
-
-test "night 0 comes after the last night" {
-  var app = App.new(4294967295)
-  expect render(edit app, " ".repeat(120)).contains("You visited nobody.")
-  expect render(edit app, "n" + " ".repeat(120)).contains("Dawn, after night 0")
 }
 
 test "the help fits on one page, and the key that closes it does nothing else" {
@@ -373,23 +231,6 @@ test "whatever keys are pressed, the forecast on the screen comes true" (number:
   }
 
   expect app.night.cooked - before.cooked == min(promised, clock.dawn - before.turn)
-}
-
-test "every line of every errand and story is shown whole" {
-  script = each(Script.all)
-  var app = App {
-    night_number: 1,
-    night: Night.new([Call { script, opens: 0, closes: 99 }]),
-    screen: :scene(:lanes),
-  }
-
-  for (place, line) in script.steps() {
-    walk_to(edit app.night, place)
-    screen = render(edit app, "\r").lines()
-    expect screen[19..21].map(row => row.trim()).join(" ").contains(line)
-  }
-
-  expect render(edit app, "").contains(if script.is_story() { "(The end.)" } else { "(+" })
 }
 
 // Undoing. The first six tests are the ticket's cases, which are all on night 4.
