@@ -43,3 +43,8 @@ pub fn screen_after(keys: Str) -> Text {
   var app = App.new(1)
   render(edit app, keys)
 }
+
+// Types these keys, and returns the message.
+pub fn message_after(edit app: App, keys: Str) -> Text {
+  render(edit app, keys).lines()[19..21].map(row => row.trim()).join(" ").trim()
+}

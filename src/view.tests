@@ -3,14 +3,12 @@ import ./clock
 import ./morning
 import ./night { Night }
 import ./schedule { Call }
-import ./screen_helpers { Window, down, ink_of, left, render, right, screen_after, up }
+import ./screen_helpers {
+  Window, down, ink_of, left, message_after, render, right, screen_after, up,
+}
 import ./scripts { Script }
 import ./village { Place }
 import ./walk_helpers { take_step, walk_to }
-
-test "a refusal says why" {
-  expect screen_after(left.repeat(9) + "x").contains("That's alight")
-}
 
 test "the list's numbers come true, and turn red just when it's too late to finish" {
   (script, start, spare) = (each(Script.all), each(Place.home, Place.ferry), each(-1, 0))
@@ -231,206 +229,4 @@ test "whatever keys are pressed, the forecast on the screen comes true" (number:
   }
 
   expect app.night.cooked - before.cooked == min(promised, clock.dawn - before.turn)
-}
-
-// Undoing. The first six tests are the ticket's cases, which are all on night 4.
-
-fn expect_shown(screen: Str, texts: [Str]) {
-  for text in texts { expect screen.contains(text) }
-}
-
-// Returns what's written under each piece of a pile, from the ground up.
-fn labels_on(screen: Str, column: Int) -> List<Text> {
-  labels = [14, 12, 10].map(row => {
-    cells = screen.lines()[row].pad_end(80).char_list()[1 + 7 * column..][..6]
-    cells.map(cell => "{cell}").join("").words().list().join(" ")
-  })
-
-  labels.filter(label => not label.is_empty())
-}
-
-test "u undoes one change after another, until there's nothing to undo" {
-  var app = App.new(4)
-  expect_shown(render(edit app, "u"), ["Nothing to undo."])
-  expect_shown(render(edit app, "32" + right + "32"), ["Simmers 20 turns"])
-  expect_shown(render(edit app, "u"), ["Undone.", "Simmers 16 turns", "husks ×21", "log   ×10"])
-  expect_shown(render(edit app, "uuu"), ["Simmers 12 turns", "husks ×22", "log   ×12"])
-  expect app.picked_pile == 2
-  expect_shown(render(edit app, "u"), ["Nothing to undo.", " 20:00"])
-}
-
-test "u puts back a piece as warm as it was" {
-  var app = App.new(4)
-  expect_shown(render(edit app, "  " + left), ["Simmers 10 turns"])
-  expect_shown(render(edit app, "xx"), ["Simmers 4 turns"])
-  screen = render(edit app, "uu")
-  expect_shown(screen, ["Simmers 10 turns", " 20:10", "husks ×22", "log   ×12"])
-  expect labels_on(screen, 1) == ["in 4", "in 1"]
-}
-
-test "a pile that's rebuilt is cold, and u brings back the warm one" {
-  var app = App.new(4)
-  cold = render(edit app, "  " + left + "xx32")
-  expect cold.contains("Simmers 4 turns") and labels_on(cold, 1) == ["in 7", "in 3"]
-  warm = render(edit app, "uuuu")
-  expect warm.contains("Simmers 10 turns") and labels_on(warm, 1) == ["in 4", "in 1"]
-}
-
-test "u carries a burning piece back a pile at a time, and the pick goes with it" {
-  var app = App.new(4)
-  third = render(edit app, left + left + "..")
-  expect third.contains("Simmers 10 turns") and labels_on(third, 2) == ["husks6"]
-  second = render(edit app, "u")
-  expect second.contains("Simmers 12 turns") and labels_on(second, 1)[2..] == ["husks6"]
-  expect app.picked_pile == 1
-  expect labels_on(render(edit app, "u"), 0) == ["log 6", "husks6"] and app.picked_pile == 0
-}
-
-test "a refused key isn't a change, and u carries on past a change that's made after it" {
-  var app = App.new(4)
-  expect_shown(render(edit app, "3233"), ["There's no room", "Simmers 21 turns"])
-  expect_shown(render(edit app, "u"), ["Simmers 16 turns", "log   ×11"])
-  expect_shown(render(edit app, "1uu"), ["straw ×14", "husks ×22"])
-  expect app.night.hearth.stack.piles[2] == [:unlit(:log, 0)]
-}
-
-test "u only works at the fire, and still does after planning and the help" {
-  var app = App.new(4)
-  page = render(edit app, "32" + right + "321" + right + right + "p\r")
-  expect page.contains("Trip 17 turns, home 21:25: loses 2")
-  expect render(edit app, "u") == page
-  lanes = render(edit app, "p\t")
-  expect lanes.contains("a step toward home") and render(edit app, "u") == lanes
-  expect_shown(render(edit app, "? \tu"), ["Trip 17 turns, home 21:25: 3 to spare"])
-  expect app.picked_pile == 3
-}
-
-test "a turn leaves nothing to undo, however it's spent" {
-  (start, turn) = each(
-    ("", " "),
-    (" ", "w"),
-    (" ".repeat(12), "e"),
-    (" ".repeat(12), " "),
-    ("", "p p"),
-    ("", "p\rg\t"),
-    ("", "\t" + up + "\t"),
-    ("", "\t" + up + "h"),
-  )
-  var app = App.new(4)
-  _ = render(edit app, start + "3" + turn)
-  later = app.night
-  expect render(edit app, "u").contains("Nothing to undo.") and app.night == later
-}
-
-test "a key that might have spent a turn, but didn't, leaves the change to be undone" {
-  keys = each("w", "e", "g", "\t\r\t", "\th\t", left + left + ",")
-  expect screen_after("3" + keys + "u") == screen_after("3u")
-}
-
-test "undoing ends a look ahead, but having nothing to undo doesn't" {
-  expect screen_after("3" + up + up + "u") == screen_after("3u")
-  expect_shown(screen_after(up + up + "u"), ["Nothing to undo.", "Left alone for 2 turns"])
-}
-
-test "what u said is cleared by the next change" {
-  expect screen_after(each("u3", "3u3")).lines()[19].is_blank()
-}
-
-test "u does nothing in the morning, and each night starts with nothing to undo" {
-  var app = App.new(4)
-  dawn = render(edit app, " ".repeat(119) + "3 ")
-  expect render(edit app, "u") == dawn
-  expect render(edit app, each("nu", "ru")).contains("Nothing to undo.")
-}
-
-test "the keys under the fire include u" {
-  expect screen_after("").lines()[22].trim()
-    == "←→ pick a pile  1 2 3 lay fuel  x take back  , . tongs  ↑↓ look ahead  u undo"
-}
-
-// Replies, and how long they stay.
-
-const no_call_left = "You're home, with no call left to do."
-
-// Types these keys, and returns the message.
-fn message_after(edit app: App, keys: Str) -> Text {
-  render(edit app, keys).lines()[19..21].map(row => row.trim()).join(" ").trim()
-}
-
-test "each refusal gives its own reason, in red, and takes no time" {
-  var app = App.new(4)
-  for (keys, reason) in [
-    ("w", "The pot is full already."),
-    ("e", "There's still a flame. Lay some straw against it."),
-    ("x", "There's nothing there."),
-    ("\t" + left, "No lane goes that way."),
-  ] {
-    expect message_after(edit app, keys) == reason and ink_of(app, reason) == :danger
-  }
-
-  expect render(edit app, "").starts_with(" 20:00")
-}
-
-test "a message is only red if the key couldn't do what she asked" {
-  (keys, words, ink) = each(
-    ("", "says Grandmother", Ink.plain),
-    (" ", "Five minutes pass.", Ink.plain),
-    ("3u", "Undone.", Ink.plain),
-    ("g", no_call_left, Ink.plain),
-    ("u", "Nothing to undo.", Ink.danger),
-    ("\t\r", "Nobody needs you", Ink.danger),
-    (" ".repeat(15) + "p\r", "That call would close", Ink.danger),
-  )
-  var app = App.new(4)
-  expect message_after(edit app, keys).contains(words) and ink_of(app, words) == ink
-}
-
-test "news stays until the next turn, even if that turn brings none" {
-  var app = App.new(4)
-  for keys in [" w", "\t"] {
-    expect message_after(edit app, keys) == "You ladle in hot water until it covers the cakes."
-  }
-
-  expect message_after(edit app, up) == ""
-  expect message_after(edit app, "h") == "You're back at the pot."
-}
-
-test "fetching an ember is news" {
-  var app = App.new(4)
-  expect message_after(edit app, " ".repeat(12) + "e")
-    == "You bring an ember from the kitchen stove."
-}
-
-test "having no call left to do is no longer said once she goes to plan one" {
-  var app = App.new(4)
-  expect message_after(edit app, "g") == no_call_left
-  for keys in ["p", "\r", "p32"] { expect message_after(edit app, keys) == "" }
-}
-
-test "advice and a story's line stay as she moves the pick, plans and switches screens" {
-  var app = App.new(4)
-  advice = message_after(edit app, "")
-  expect advice.contains("says Grandmother")
-  expect message_after(edit app, right + "p\r\t") == advice
-  line = message_after(edit app, "ggggg")
-  expect line.starts_with("The old scholar's hands are too cold")
-  for key in ["\t", "\t", "p", down, "p"] { expect message_after(edit app, key) == line }
-}
-
-test "a refusal at the fire stays through a look ahead and the help, until the pick moves" {
-  var app = App.new(4)
-  for keys in ["3233", up, down, "? "] {
-    expect message_after(edit app, keys) == "There's no room for more there, under the pot."
-  }
-
-  expect message_after(edit app, right) == ""
-}
-
-test "a refusal on the trip page stays until the pick moves" {
-  var app = App.new(4)
-  for keys in ["p" + down + "\r" + down + "\r" + up + up + "\r", up] {
-    expect message_after(edit app, keys) == "That call would close before you could finish it."
-  }
-
-  expect message_after(edit app, down) == ""
 }
