@@ -1,40 +1,12 @@
-// Trips as the player sees them. Most of these are the ticket's cases, which are all on night 4.
+// Trips as the player sees them.
 import random
 import ./night { Night }
 import ./screen_helpers { down, ink_of, left, render, right, up }
 import ./scripts { Script }
+import ./trip_helpers {
+  drying_fire, enter_on, first_fire, line_in, planned, row_of, second_fire, timing_in,
+}
 import ./village
-
-// Moves to a call on the trip page, and presses Enter.
-fn enter_on(edit app: App, script: Script) -> Text {
-  row = app.night.calls_ahead().find_where(call => call.script == script)
-    else panic("it isn't listed")
-  render(edit app, up.repeat(Script.all.size) + down.repeat(row) + "\r")
-}
-
-// Night 4 after these keys, with these calls added on the trip page, which is left open.
-fn planned(keys: Str, scripts: [Script]) -> App {
-  var app = App.new(4)
-  _ = render(edit app, keys + "p")
-  for script in scripts { _ = enter_on(edit app, script) }
-  app
-}
-
-// Returns the trip line, which is empty if there's none.
-fn line_in(screen: Str) -> Text { screen.lines()[18].replace("─", "").trim() }
-
-// Returns a call's row on the trip page, with single spaces.
-fn row_of(screen: Str, script: Script) -> Text {
-  rows = screen.lines()
-  row = rows[..18].first_where(line => line.contains(script.title)) else panic("it isn't shown")
-  row.words().list().join(" ")
-}
-
-// Returns what a call's row says after its closing time.
-fn timing_in(screen: Str, script: Script) -> Text {
-  row = row_of(screen, script)
-  row[(row.find(':') else panic("no closing time")) + 4..]
-}
 
 test "the page lists every call as they open, with its places, reward, closing time and trip" {
   var app = App.new(4)
@@ -132,8 +104,6 @@ test "once every call has closed the page is empty, and there's none in the morn
   expect morning.contains("Dawn, after night 4") and render(edit app, "p") == morning
 }
 
-const first_fire = "32" + right + "32"
-
 test "the trip line is on all three screens, and follows each piece that's laid" {
   var app = planned("", [:couplet])
   for keys in ["", "p", "\t", "\t"] {
@@ -182,8 +152,6 @@ test "a trip only loses the turns that don't simmer" {
   expect line_in(screen) == "Trip 17 turns, home 21:25: loses 2"
 }
 
-const drying_fire = first_fire + right + "32" + right + "321" + right + "322"
-
 test "the trip line warns of scorching, and of burning the cakes" {
   var app = planned(drying_fire, [:demons])
   expect line_in(render(edit app, "")) == "Trip 30 turns, home 22:30: loses 10, scorches 6, burnt!"
@@ -210,10 +178,6 @@ test "a trip that dawn would cut short is only counted until then" {
   app = planned(" ".repeat(101), [:melon])
   expect line_in(render(edit app, "")) == "Trip 19 turns, home 06:00: loses 19"
 }
-
-// She lets the first fire die. Three turns later, an ember has lit one that simmers for 20 turns.
-const second_fire =
-  left + left + "32" + (right + "32").repeat(6) + left.repeat(6) + "1w" + right + "e "
 
 test "a simmer that lasts until dawn is enough for the night" {
   (start, line) = each(
@@ -452,47 +416,6 @@ test "the trip line is green just when the trip will need no hurry" {
   }
 
   expect (line, ink) == (line, if verdict.contains("loses") { :danger } else { hurry else :good })
-}
-
-// Returns the first row of each call in the list beside the scene, with single spaces.
-fn list_in(screen: Str) -> List<Text> {
-  rows = screen.lines()[..18].map(row => row.pad_end(80).char_list()[50..].map(c => "{c}").join(""))
-  rows
-    .filter(row => row.contains("! ") or row.contains("♪ "))
-    .map(row => row.words().list().join(" "))
-}
-
-test "the lists put the trip's calls first, numbered" {
-  var app = planned("", [:stove, :boat])
-  first: List<Text> = ["1 ♪ Hall a story", "2 ! Ferry +6 logs", "! Scholar → Bà Nụ +8 husks"]
-  expect list_in(render(edit app, "p")) == first
-  expect list_in(render(edit app, "\t"))[..4] == first + ["! Well +6 straw"]
-}
-
-test "the list at the fire keeps its room for the calls that she could still finish" {
-  var app = App.new(4)
-  expect list_in(render(edit app, " ".repeat(14)))[0] == "! Scholar → Bà Nụ +8 husks"
-  expect list_in(render(edit app, " ")) == ["♪ Hall a story", "! Ferry +6 logs", "! Well +6 straw"]
-  expect list_in(render(edit app, "  "))
-    == ["! Ferry +6 logs", "! Well +6 straw", "♪ Pagoda a story"]
-}
-
-test "the calls that she can't finish come last, unless they're in the trip" {
-  calls = [
-    Call { script: :stove, opens: 0, closes: 9 },
-    Call { script: :boat, opens: 0, closes: 9 },
-    Call { script: :leaves, opens: 0, closes: 9 },
-    Call { script: :flour, opens: 0, closes: 7 },
-    Call { script: :bell, opens: 0, closes: 9 },
-  ]
-  var app = App { night_number: 1, night: Night.new(copy calls[..]), screen: :scene(:lanes) }
-  expect list_in(render(edit app, "p" + down.repeat(3) + "\r p")) == [
-    "1 ! Mill +8 husks",
-    "! Well +6 straw",
-    "! Pagoda +3 logs",
-    "♪ Hall a story",
-    "! Ferry +6 logs",
-  ]
 }
 
 test "a trip of every call fits on all three screens" {

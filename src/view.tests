@@ -2,44 +2,10 @@ import random
 import ./clock
 import ./night { Night }
 import ./schedule { Call }
-import ./screen_helpers {
-  Window, down, ink_of, left, message_after, render, right, screen_after, up,
-}
+import ./screen_helpers { Window, down, ink_of, left, message_after, render, right, up }
 import ./scripts { Script }
 import ./village { Place }
 import ./walk_helpers { take_step, walk_to }
-
-test "the list's numbers come true, and turn red just when it's too late to finish" {
-  (script, start, spare) = (each(Script.all), each(Place.home, Place.ferry), each(-1, 0))
-  var rehearsal = Night.new([Call { script, opens: 0, closes: clock.dawn }])
-  walk_to(edit rehearsal, start)
-  set_out = rehearsal.turn
-  walk_to(edit rehearsal, script.steps()[0].0)
-  arrived = rehearsal.turn
-  for _ in script.steps() { take_step(edit rehearsal, script) }
-
-  closes = rehearsal.turn + spare
-  var app = App { night_number: 1, night: Night.new([Call { script, opens: 0, closes }]) }
-  walk_to(edit app.night, start)
-  timing = "{closes - set_out} left"
-  expect render(edit app, "")
-    .contains(" {arrived - set_out} away, takes {rehearsal.turn - arrived}, {timing}")
-  expect ink_of(app, timing) == if spare < 0 { :danger } else { :faint }
-}
-
-test "the list says where a call is, what it takes and what it gives" {
-  screen = screen_after("\t")
-  expect screen.contains("! Garden → Hall       +6 logs")
-    and screen.contains("7 away, takes 7, 28 left")
-  expect screen.contains("! Well               +6 straw")
-    and screen.contains("2 away, takes 3, in 4")
-}
-
-test "the list's heading counts the calls that it has no room for" {
-  var app = App.new(4)
-  expect render(edit app, "").contains("Around the village  +10 more")
-  expect render(edit app, "\t").contains("Around the village  +6 more")
-}
 
 test "quitting in the middle of a night has to be confirmed" {
   (keys, has_quit) =
