@@ -154,7 +154,7 @@ test "there's no limit on how many changes can be undone" {
 
 fn text_of(app: App) -> Text { app.message?.text else "" }
 
-// The ticket's list of replies, by their words.
+// NOTES.md's list of replies, by their words.
 fn is_reply(text: Str) -> Bool {
   night.Refusal.all.any(refusal => refusal.message == text)
     or text is "That call would close before you could finish it." | "Undone." | "Nothing to undo."

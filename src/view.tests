@@ -1,3 +1,5 @@
+// The screen as a whole: quitting, the window's size, and what holds whatever keys are pressed.
+// Each part of the screen has its tests beside its own view.
 import random
 import ./clock
 import ./night { Night }
@@ -6,6 +8,41 @@ import ./screen_helpers { Window, down, ink_of, left, message_after, render, rig
 import ./scripts { Script }
 import ./village { Place }
 import ./walk_helpers { take_step, walk_to }
+
+const all_keys: [Str] = [
+  up,
+  down,
+  left,
+  right,
+  "\t",
+  "\r",
+  " ",
+  "1",
+  "2",
+  "3",
+  "x",
+  "u",
+  ",",
+  ".",
+  "w",
+  "e",
+  "h",
+  "p",
+  "g",
+  "?",
+]
+
+fn random_keys(edit rng: random.Rng) -> Text {
+  List.filled_by(10, _ => all_keys[rng.below(all_keys.size)]).join("")
+}
+
+// A frame drops whatever falls outside it, so this draws on a larger one as well, and compares.
+fn expect_nothing_cut_off(app: App) {
+  var screen = Frame.new((80, 24)), roomy = Frame.new((160, 48))
+  draw(edit screen, app, 0)
+  draw(edit roomy, app, 0)
+  expect screen.text().trim_end() == roomy.text().trim_end()
+}
 
 test "quitting in the middle of a night has to be confirmed" {
   (keys, has_quit) =
@@ -70,33 +107,6 @@ test "a screen of any size can be drawn" (columns: u8, rows: u8) {
   _ = render(edit app, "", (Int(columns), Int(rows)))
 }
 
-const all_keys: [Str] = [
-  up,
-  down,
-  left,
-  right,
-  "\t",
-  "\r",
-  " ",
-  "1",
-  "2",
-  "3",
-  "x",
-  "u",
-  ",",
-  ".",
-  "w",
-  "e",
-  "h",
-  "p",
-  "g",
-  "?",
-]
-
-fn random_keys(edit rng: random.Rng) -> Text {
-  List.filled_by(10, _ => all_keys[rng.below(all_keys.size)]).join("")
-}
-
 test "in any window, a key that changes the game changes the screen" (number: u32, seed: u32) {
   sizes = [(80, 24), (132, 50), (79, 24), (80, 23), (24, 2)]
   keys = all_keys + ["q", "n", "r"]
@@ -113,14 +123,6 @@ test "in any window, a key that changes the game changes the screen" (number: u3
       expect (key, size, app.trip) == (key, size, before.trip)
     }
   }
-}
-
-// A frame drops whatever falls outside it, so this draws on a larger one as well, and compares.
-fn expect_nothing_cut_off(app: App) {
-  var screen = Frame.new((80, 24)), roomy = Frame.new((160, 48))
-  draw(edit screen, app, 0)
-  draw(edit roomy, app, 0)
-  expect screen.text().trim_end() == roomy.text().trim_end()
 }
 
 test "from dusk to dawn, nothing runs off the screen" (number: u32, seed: u32) {

@@ -1,6 +1,6 @@
 // Types into the built program, PROGRAM, on a terminal of its own, and checks what it draws.
 // It undoes a long run of changes, plans a trip and sets out, and then waits out the night. Whole
-// screens are tested with a ui.Session, in src/view.tests.
+// screens are tested with a ui.Session, in src/.
 import exec
 import net
 import settings
