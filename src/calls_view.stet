@@ -26,7 +26,7 @@ pub fn reward_of(script: Script) -> Text {
 fn draw_call(edit frame: Frame, row: Int, tonight: Night, call: Call, number: Int?) {
   steps = tonight.steps_left(call.script)
   place = steps[0].0
-  is_open = call.opens <= tonight.turn
+  is_open = call.is_open(tonight.turn)
   (mark, mark_ink) = mark_of(call.script)
   ink = if is_open { Ink.plain } else { Ink.faint }
 
@@ -46,7 +46,7 @@ fn draw_call(edit frame: Frame, row: Int, tonight: Night, call: Call, number: In
   left = call.closes - tonight.turn
   put(edit frame, panel_left + 2, row + 1, "{walk} away, takes {work}, ", :faint)
   timing = if is_open { "{left} left" } else { "in {call.opens - tonight.turn}" }
-  paint.add(edit frame, timing, if walk + work > left { :danger } else { :faint })
+  paint.add(edit frame, timing, if trip.is_in_reach(tonight, call) { :faint } else { :danger })
 }
 
 // The trip's calls come first, then those that she could still finish, and then the rest.

@@ -73,6 +73,11 @@ pub fn Hearth.forecast(self) -> Forecast {
   Forecast { turns, ending: future.pot() }
 }
 
+// New fuel takes a while to catch, so she should be home a little before the simmer stops.
+const turns_to_rebuild = 3
+
+pub fn is_enough_to_spare(turns: Int) -> Bool { turns > turns_to_rebuild }
+
 // How many of the coming turns the pot spends like this, if nobody touches the hearth.
 pub spec fn count_left_alone(hearth: Hearth, pot: Pot, turns: Int) -> Int {
   range_list(0, turns).count(turn => left_alone(hearth, turn).pot() == pot)

@@ -61,7 +61,7 @@ fn draw_lanes_from(edit frame: Frame, spot: Spot) {
 // An errand's mark is to the left of the roof, and a story's to the right.
 fn draw_marks(edit frame: Frame, tonight: Night) {
   for call in tonight.calls_ahead() {
-    if call.opens <= tonight.turn and tonight.next_step(call.script) is some((place, _)) {
+    if call.is_open(tonight.turn) and tonight.next_step(call.script) is some((place, _)) {
       (column, row) = position_of(place.spot())
       (mark, ink) = calls_view.mark_of(call.script)
       put(edit frame, column + if call.script.is_story() { 3 } else { -3 }, row - 1, mark, ink)

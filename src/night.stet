@@ -82,7 +82,7 @@ pub fn Night.calls_ahead(self) -> List<Call> { @calls.filter(call => @is_ahead(c
 // Returns the place of the script's next step, if that step can be taken here and now.
 pub fn Night.place_to_join(self, script: Script) -> Place? {
   (place, _) = try @next_step(script)
-  is_open = @calls.any(call => call.script == script and call.opens <= @turn < call.closes)
+  is_open = @calls.any(call => call.script == script and call.is_open(@turn))
   if is_open and place.spot() == @spot { place } else { none }
 }
 

@@ -6,6 +6,8 @@ import ./scripts { Script }
 // A call's steps can be taken in the turns from `opens` up to, but not including, `closes`.
 pub data Call { script: Script, opens: Turn, closes: Turn }
 
+pub fn Call.is_open(self, turn: Turn) -> Bool { @opens <= turn < @closes }
+
 const turns_open = 28
 
 // These are spread out so that there's always somewhere to go, and never time for everything.
@@ -53,6 +55,12 @@ test "every night's calls keep to the same hours, and are listed as they open" (
 
   bell = calls.first_where(call => call.script is :bell) else panic("no bell")
   expect clock.time_of(bell.opens) == "23:55" and clock.time_of(bell.closes) == "00:25"
+}
+
+test "every call is open for long enough to take all of its steps" (number: u32) {
+  for call in for_night(number) {
+    expect call.opens + scripts.turns_for(call.script.steps()) <= call.closes
+  }
 }
 
 test "a night's number decides its schedule" {

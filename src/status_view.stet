@@ -11,9 +11,6 @@ import ./village
 const chart_turns = hearth.full_pot + 4
 const chart_bars: [Str; 7] = ["▁", "▂", "▃", "▄", "▅", "▆", "▇"]
 
-// New fuel takes a while to catch, so she should be home a little before the simmer stops.
-pub const turns_to_rebuild = 3
-
 table pot_ink(pot: Pot) -> Ink {
   :too_cool     => :cold
   :simmering    => :good
@@ -66,7 +63,7 @@ fn draw_way_home(edit frame: Frame, tonight: Night) {
   if tonight.turn + walk > clock.dawn { return paint.add(edit frame, ": out at dawn") }
   if tonight.simmers_until_dawn() { return }
 
-  if spare > turns_to_rebuild {
+  if hearth.is_enough_to_spare(spare) {
     paint.add(edit frame, ": {spare} to spare")
   } else if spare >= 0 {
     paint.add(edit frame, ": {spare} to spare. Hurry!", :flame)

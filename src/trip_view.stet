@@ -3,9 +3,9 @@ import extra/tui { Frame }
 import ./app { App }
 import ./calls_view
 import ./clock
+import ./hearth
 import ./paint { Ink, put }
 import ./schedule { Call }
-import ./status_view
 import ./trip { Leg, Timetable }
 
 const heading_row = 3
@@ -38,7 +38,7 @@ fn timing_of(app: App, plan: Timetable, call: Call) -> Text? {
 
 fn draw_call(edit frame: Frame, row: Int, app: App, plan: Timetable, call: Call) {
   number = app.trip.number_of(call)
-  ink = if call.opens <= app.night.turn { Ink.plain } else { Ink.faint }
+  ink = if call.is_open(app.night.turn) { Ink.plain } else { Ink.faint }
   places = calls_view.places_of(app.night.steps_left(call.script))
   reward = calls_view.reward_of(call.script)
 
@@ -79,7 +79,7 @@ pub fn draw_line(edit frame: Frame, app: App) {
   match outlook.simmer {
     :lasts_the_night => paint.add(edit frame, "enough for the night", :good)
     :spare(turns) => {
-      ink: Ink = if turns > status_view.turns_to_rebuild { :good } else { :flame }
+      ink: Ink = if hearth.is_enough_to_spare(turns) { :good } else { :flame }
       paint.add(edit frame, "{turns} to spare", ink)
     }
     :loses(turns) => paint.add(edit frame, "loses {turns}", :danger)
