@@ -1,4 +1,4 @@
-// Draws who is calling: the list beside the scene, and the marks on the map.
+// Draws the list of calls beside the scene, and gives the other views their words and marks.
 import extra/tui { Frame }
 import ./night { Night }
 import ./paint { Ink, panel_left, put }
@@ -7,10 +7,17 @@ import ./scripts { Script, Step }
 import ./trip { Trip }
 import ./village
 
-const last_row = 17
+const last_row = paint.rule_row - 1
 
-pub fn mark_of(script: Script) -> (Str, Ink) {
-  if script.is_story() { ("♪", :blossom) } else { ("!", :flame) }
+// What tells a story from an errand, wherever it's shown.
+pub data Mark { symbol: Str, ink: Ink }
+
+pub fn mark_of(script: Script) -> Mark {
+  if script.is_story() {
+    Mark { symbol: "♪", ink: :blossom }
+  } else {
+    Mark { symbol: "!", ink: :flame }
+  }
 }
 
 pub fn places_of(steps: [Step]) -> Text {
@@ -27,19 +34,13 @@ fn draw_call(edit frame: Frame, row: Int, tonight: Night, call: Call, number: In
   steps = tonight.steps_left(call.script)
   place = steps[0].0
   is_open = call.is_open(tonight.turn)
-  (mark, mark_ink) = mark_of(call.script)
-  ink = if is_open { Ink.plain } else { Ink.faint }
+  mark = mark_of(call.script)
+  (ink, mark_ink) = if is_open { (Ink.plain, mark.ink) } else { (Ink.faint, Ink.faint) }
 
   put(edit frame, panel_left, row, if number is some(shown) { "{shown} " } else { "" }, :heading)
-  paint.add(edit frame, "{mark} ", if is_open { mark_ink } else { :faint })
+  paint.add(edit frame, "{mark.symbol} ", mark_ink)
   paint.add(edit frame, places_of(steps), ink)
-  put(
-    edit frame,
-    panel_left + 21,
-    row,
-    reward_of(call.script).pad_start(8),
-    if is_open { mark_ink } else { :faint },
-  )
+  put(edit frame, panel_left + 21, row, reward_of(call.script).pad_start(8), mark_ink)
 
   walk = village.distance(tonight.spot, place.spot())
   work = scripts.turns_for(steps)

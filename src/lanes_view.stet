@@ -1,5 +1,6 @@
-// Draws the map of the village.
+// Draws the map of the village, and what she can do where she stands.
 import extra/tui { Frame }
+import ./app { App }
 import ./calls_view
 import ./night { Night }
 import ./paint { Ink, put, put_centered }
@@ -63,8 +64,9 @@ fn draw_marks(edit frame: Frame, tonight: Night) {
   for call in tonight.calls_ahead() {
     if call.is_open(tonight.turn) and tonight.next_step(call.script) is some((place, _)) {
       (column, row) = position_of(place.spot())
-      (mark, ink) = calls_view.mark_of(call.script)
-      put(edit frame, column + if call.script.is_story() { 3 } else { -3 }, row - 1, mark, ink)
+      mark = calls_view.mark_of(call.script)
+      across = if call.script.is_story() { 3 } else { -3 }
+      put(edit frame, column + across, row - 1, mark.symbol, mark.ink)
     }
   }
 }
@@ -90,4 +92,18 @@ pub fn draw(edit frame: Frame, tonight: Night) {
   (column, row) = position_of(tonight.spot)
   is_at_place = Place.all.any(place => place.spot() == tonight.spot)
   put(edit frame, column - 1, if is_at_place { row - 1 } else { row }, "(@)", :flame)
+}
+
+// Three calls can meet at a place, and a row has room for two.
+pub fn draw_choices(edit frame: Frame, app: App) {
+  for index, script in app.choices() {
+    if index % 2 == 0 { put(edit frame, 0, 21 + index / 2, " ") }
+    paint.add(
+      edit frame,
+      if script == app.usual_choice() { "Enter" } else { "{index + 1}" },
+      :heading,
+    )
+    progress = "{app.night.steps_done(script)}/{script.steps().size}"
+    paint.add(edit frame, " {script.title} {progress}  ", calls_view.mark_of(script).ink)
+  }
 }

@@ -1,5 +1,4 @@
 // The lanes: the map, the choices at a place, and the lines of the errands and stories.
-import ./app { App }
 import ./schedule { Call }
 import ./screen_helpers { left, render, screen_after, up }
 import ./scripts { Script }

@@ -30,8 +30,8 @@ pub fn draw(edit frame: Frame, tonight: Night, number: u32) {
   entries = morning.record(tonight)
   if entries.is_empty() { put(edit frame, 2, 9, "You visited nobody.", :faint) }
   for index, entry in entries {
-    (mark, ink) = calls_view.mark_of(entry.began.script)
-    put(edit frame, 2, 9 + index, "{mark} ", ink)
+    mark = calls_view.mark_of(entry.began.script)
+    put(edit frame, 2, 9 + index, "{mark.symbol} ", mark.ink)
     paint.add(edit frame, entry.line(), if entry.is_finished() { :plain } else { :faint })
   }
 

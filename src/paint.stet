@@ -7,6 +7,9 @@ pub const rows = 24
 // The scene is on the left, and lists start in this column.
 pub const panel_left = 50
 
+// A rule runs below the scene, with the trip line set into it and the message under it.
+pub const rule_row = 18
+
 // The game paints its own background, so that it's night on a light terminal too.
 const night_sky = Color.numbered(233)
 

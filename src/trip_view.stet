@@ -10,9 +10,6 @@ import ./trip { Leg, Timetable }
 
 const heading_row = 3
 
-// The trip line is set into the rule above the message.
-const line_row = 18
-
 // A call's title and its places share the space up to the reward, one from each side. No call has
 // both a long title and long places.
 const title_left = 4
@@ -45,7 +42,7 @@ fn draw_call(edit frame: Frame, row: Int, app: App, plan: Timetable, call: Call)
   if number is some(shown) { put(edit frame, 1, row, "{shown}".pad_start(2), :heading) }
   put(edit frame, title_left, row, call.script.title, ink)
   put(edit frame, reward_left - 1 - tui.display_width(places), row, places, :earth)
-  put(edit frame, reward_left, row, reward.pad_start(8), calls_view.mark_of(call.script).1)
+  put(edit frame, reward_left, row, reward.pad_start(8), calls_view.mark_of(call.script).ink)
   put(edit frame, closing_left, row, clock.time_of(call.closes), :faint)
   if timing_of(app, plan, call) is some(timing) {
     put(edit frame, timing_left, row, timing, if number is none { :plain } else { :good })
@@ -73,7 +70,7 @@ pub fn draw_line(edit frame: Frame, app: App) {
   if app.trip.calls.is_empty() { return }
   plan = trip.timetable(app.night, app.trip.calls)
   ending: Text = if plan.home is some(turn) { "home {clock.time_of(turn)}" } else { "out at dawn" }
-  put(edit frame, 1, line_row, " Trip {clock.turns(plan.turns)}, {ending}: ")
+  put(edit frame, 1, paint.rule_row, " Trip {clock.turns(plan.turns)}, {ending}: ")
 
   outlook = trip.outlook(app.night, plan.turns)
   match outlook.simmer {

@@ -14,6 +14,8 @@ import ./yard_view
 // Flames flicker at this pace. The night itself only moves when the player spends a turn.
 const beat_period = 400ms
 
+const message_row = paint.rule_row + 1
+
 const quit_question =
   "Leave the pot, and lose this night? Press y to quit, or any other key to stay."
 
@@ -113,7 +115,7 @@ fn draw(edit frame: Frame, app: App, beat: Size) {
     :scene(:lanes) => {
       lanes_view.draw(edit frame, app.night)
       calls_view.draw(edit frame, 3, app.night, app.trip)
-      draw_choices(edit frame, app)
+      lanes_view.draw_choices(edit frame, app)
       put_keys(edit frame, 22, trip_keys, left: trip_keys_left)
       put_keys(edit frame, 23, lanes_keys)
     }
@@ -127,25 +129,11 @@ fn draw(edit frame: Frame, app: App, beat: Size) {
 
 // The question about quitting only covers the message, which is still there if she stays.
 fn draw_message(edit frame: Frame, app: App) {
-  put(edit frame, 0, 18, "─".repeat(paint.columns), :earth)
+  put(edit frame, 0, paint.rule_row, "─".repeat(paint.columns), :earth)
   if app.pause is some(:asking_to_quit) {
-    _ = paint.put_paragraph(edit frame, 1, 19, quit_question, :danger)
+    _ = paint.put_paragraph(edit frame, 1, message_row, quit_question, :danger)
   } else if app.message is some(message) {
     ink: Ink = if message.is_warning { :danger } else { :plain }
-    _ = paint.put_paragraph(edit frame, 1, 19, message.text, ink)
-  }
-}
-
-// Three calls can meet at a place, and a row has room for two.
-fn draw_choices(edit frame: Frame, app: App) {
-  for index, script in app.choices() {
-    if index % 2 == 0 { put(edit frame, 0, 21 + index / 2, " ") }
-    paint.add(
-      edit frame,
-      if script == app.usual_choice() { "Enter" } else { "{index + 1}" },
-      :heading,
-    )
-    progress = "{app.night.steps_done(script)}/{script.steps().size}"
-    paint.add(edit frame, " {script.title} {progress}  ", calls_view.mark_of(script).1)
+    _ = paint.put_paragraph(edit frame, 1, message_row, message.text, ink)
   }
 }
