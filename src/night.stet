@@ -123,8 +123,7 @@ pub fn Night.act(edit self, action: Action) {
   // She's refused all that the rules forbid, and nothing else.
   claim succeeds == is_allowed(old self, action)
 
-  // She can only tend the fire at home, and only moves by walking one stretch of lane.
-  claim if action is :tend(_) and old @spot != village.home { fails }
+  // She only moves by walking one stretch of lane.
   claim if succeeds and action is :walk(direction) {
     (old @spot).next(direction) == @spot
   } else {
@@ -143,26 +142,14 @@ pub fn Night.act(edit self, action: Action) {
     @visits == old @visits
   }
 
-  // Fuel only reaches the woodpile from the stack, or as a gift for the last step of an errand.
-  claim if takes_a_turn(action) and @woodpile != old @woodpile {
-    action is :join(script)
-      and (old self).next_step(script) is not none
-      and @next_step(script) is none
-  }
-
+  // In a turn, the woodpile only changes by the gift for the last step of an errand.
   claim if succeeds and takes_a_turn(action) {
     every fuel: Fuel {
       @woodpile.count(fuel) == (old @woodpile).count(fuel) + gift_for(old self, action, fuel)
     }
   }
 
-  // Stacking neither loses fuel nor makes it. As it counts unlit pieces, it can't light one either.
-  claim if not takes_a_turn(action) {
-    every fuel: Fuel { fuel_in_yard(self, fuel) == fuel_in_yard(old self, fuel) }
-  }
-
-  // It leaves the water alone, too, and all the rest of the night.
-  claim if not takes_a_turn(action) { @hearth.water == old @hearth.water }
+  // Stacking neither loses fuel, makes it nor lights it, and leaves the rest of the night alone.
   claim if not takes_a_turn(action) { is_restacked(old self, self) }
 
   // A piece is laid cold, only an unlit one is taken back, and the tongs change neither a piece's
