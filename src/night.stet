@@ -3,7 +3,7 @@
 part night_spec
 
 import ./clock { Turn }
-import ./hearth { Hearth }
+import ./hearth { Hearth, Pot }
 import ./schedule { Call }
 import ./scripts { Script, Step }
 import ./stack { Column, Fuel, Piece, Stack }
@@ -88,59 +88,30 @@ pub fn Night.place_to_join(self, script: Script) -> Place? {
   if is_open and place.spot() == @spot { place } else { none }
 }
 
+// Each claim here is a rule of the game, in the terms that night_spec defines. The claims on the
+// helpers below are only steps that the proofs about heat need.
 pub fn Night.act(edit self, action: Action) {
   // The exception is a woodpile with 2^56 pieces of one fuel.
   claim never panics except [Woodpile.add]
 
+  // She's refused all that the rules forbid, and nothing else. A refusal changes nothing.
+  claim succeeds == is_allowed(old self, action)
   claim if fails { identical(self, old self) }
+
+  // What an action does to each part of the night.
   claim @calls == old @calls
   claim if succeeds {
     @turn == old @turn + if takes_a_turn(action) { 1 } else { 0 }
   }
 
-  // Every simmering turn counts toward the cakes, and no other does.
-  claim @cooked
-    == old @cooked + if @turn > old @turn and (old @hearth).pot() is :simmering { 1 } else { 0 }
+  claim if succeeds { spot_after(old @spot, action) == @spot }
+  claim if succeeds { is_hearth_after(old @hearth, action, @hearth) }
+  claim if succeeds { is_logged(old self, action, @visits) }
 
-  // Likewise for the scorching turns, which count toward burning them.
-  claim @scorched
-    == old @scorched + if @turn > old @turn and (old @hearth).pot() is :scorching { 1 } else { 0 }
-
-  // Unless she tends it, the hearth does just what the forecast supposed.
-  claim if succeeds and action is not :tend(_) { @hearth == (old @hearth).after_turn() }
-
-  // The fire burns on through a chore that takes a turn, and the chore takes effect as that ends.
-  claim if succeeds and action is :tend(:top_up) {
-    @hearth.stack == (old @hearth).stack.after_turn() and @hearth.water == 32
-  }
-
-  claim if succeeds and action is :tend(:fetch_ember(column)) {
-    burned = (old @hearth).after_turn()
-    stack.is_put_on(burned.stack, column, :ember(3), @hearth.stack)
-      and @hearth.water == burned.water
-  }
-
-  // She's refused all that the rules forbid, and nothing else.
-  claim succeeds == is_allowed(old self, action)
-
-  // She only moves by walking one stretch of lane.
-  claim if succeeds and action is :walk(direction) {
-    (old @spot).next(direction) == @spot
-  } else {
-    @spot == old @spot
-  }
-
-  // The record gains what she has just done, with its true time and place, and never anything else.
-  claim if succeeds and action is :join(script) {
-    @visits.last() is some(visit)
-      and @visits == old @visits + [visit]
-      and (visit.script, visit.turn, visit.place.spot()) == (script, old @turn, old @spot)
-      and any call in @calls {
-        call.script == script and call.opens <= visit.turn < call.closes
-      }
-  } else {
-    @visits == old @visits
-  }
+  // Every simmering turn counts toward the cakes, and every scorching turn toward burning them. No
+  // other turn does.
+  claim @cooked == old @cooked + turns_counted(old self, self, :simmering)
+  claim @scorched == old @scorched + turns_counted(old self, self, :scorching)
 
   // In a turn, the woodpile only changes by the gift for the last step of an errand.
   claim if succeeds and takes_a_turn(action) {
@@ -151,22 +122,6 @@ pub fn Night.act(edit self, action: Action) {
 
   // Stacking neither loses fuel, makes it nor lights it, and leaves the rest of the night alone.
   claim if not takes_a_turn(action) { is_restacked(old self, self) }
-
-  // A piece is laid cold, only an unlit one is taken back, and the tongs change neither a piece's
-  // warmth nor its turns left. No other piece is touched.
-  claim if succeeds and action is :tend(:lay(fuel, column)) {
-    stack.is_put_on((old @hearth).stack, column, :unlit(fuel, 0), @hearth.stack)
-  }
-
-  claim if succeeds and action is :tend(:take_back(column)) {
-    (old @hearth).stack.piles[column].last() is some(piece)
-      and piece is :unlit(_, _)
-      and stack.is_put_on(@hearth.stack, column, piece, (old @hearth).stack)
-  }
-
-  claim if succeeds and action is :tend(:shift(from, to)) {
-    stack.is_moved((old @hearth).stack, from, to, @hearth.stack)
-  }
 
   // The cakes never cook for nothing. Gifts and embers aside, nothing that she does adds heat to
   // the yard, and each turn of cooking costs at least 3.

@@ -33,6 +33,49 @@ spec fn is_allowed(night: Night, action: Action) -> Bool {
   }
 }
 
+// She only moves by walking one stretch of lane.
+spec fn spot_after(spot: Spot, action: Action) -> Spot? {
+  if action is :walk(direction) { spot.next(direction) } else { spot }
+}
+
+spec fn is_hearth_after(before: Hearth, action: Action, after: Hearth) -> Bool {
+  match action {
+    // Unless she tends it, the hearth does just what the forecast supposed.
+    :wait | :walk(_) | :join(_) => after == before.after_turn()
+
+    // The fire burns on through a chore that takes a turn, and the chore takes effect as that ends.
+    :tend(:top_up) => after.stack == before.stack.after_turn() and after.water == 32
+    :tend(:fetch_ember(column)) => {
+      burned = before.after_turn()
+      stack.is_put_on(burned.stack, column, :ember(3), after.stack) and after.water == burned.water
+    }
+
+    // A piece is laid cold, only an unlit one is taken back, and the tongs change neither a piece's
+    // warmth nor its turns left. No other piece is touched.
+    :tend(:lay(fuel, column)) => stack.is_put_on(before.stack, column, :unlit(fuel, 0), after.stack)
+    :tend(:take_back(column)) => before.stack.piles[column].last() is some(piece)
+      and piece is :unlit(_, _)
+      and stack.is_put_on(after.stack, column, piece, before.stack)
+    :tend(:shift(from, to)) => stack.is_moved(before.stack, from, to, after.stack)
+  }
+}
+
+// The log gains what she has just done, with its true time and place, and never anything else.
+spec fn is_logged(before: Night, action: Action, visits: [Visit]) -> Bool {
+  :join(script) = action else return visits == before.visits
+  visits.last() is some(visit)
+    and visits == before.visits + [visit]
+    and (visit.script, visit.turn, visit.place.spot()) == (script, before.turn, before.spot)
+    and any call in before.calls {
+      call.script == script and call.opens <= visit.turn < call.closes
+    }
+}
+
+// This is 1 if a turn has passed with the pot like this, and otherwise 0.
+spec fn turns_counted(before: Night, after: Night, pot: Pot) -> Int {
+  if after.turn > before.turn and before.hearth.pot() == pot { 1 } else { 0 }
+}
+
 // How much of one fuel she's given for this action.
 spec fn gift_for(night: Night, action: Action, fuel: Fuel) -> Int {
   :join(script) = action else return 0
