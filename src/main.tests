@@ -2,6 +2,7 @@
 import sockets { FakeSignals }
 import system { FakeEnv, FakeLog, FakeStdin, FakeStdout }
 import unix { FakeTerminal }
+import ./screen_helpers { render, right }
 
 with Env = FakeEnv.new(),
   Log = FakeLog.new(),
@@ -23,6 +24,27 @@ test "the morning's record is left on the terminal" {
   run_as_written()
   Stdin.after(1s, " ".repeat(121) + "q")
   expect main() == 0 and Stdout.out.contains("The cakes: wet rice in a leaf.")
+}
+
+test "README.md's first night shows what it says" {
+  var game = App { ..App.new(4), pause: :help }
+  expect render(edit game, " ").contains("Simmers 12 turns")
+  expect render(edit game, "32" + right + "32").contains("Simmers 20 turns")
+  expect render(edit game, "p\r").contains("Trip 17 turns, home 21:25: 3 to spare")
+  home = render(edit game, "g".repeat(17))
+  expect home.starts_with(" 21:25") and home.contains("husks ×28") and game.night.is_at_home()
+}
+
+test "README.md's first night prints what it says" {
+  run_as_written()
+  Env.arguments = ["--night", "4"]
+  Stdin.after(1s, " 32" + right + "32p\r" + "g".repeat(17) + " ".repeat(120) + "q")
+  expect main() == 0
+  expect Stdout.out.ends_with(
+    "Night 4. The cakes: wet rice in a leaf.\n"
+      + "Simmered 20 of 120 turns. Ran 1 of 8 errands. Heard 0 of 5 stories.\n"
+      + "20:20  Scholar  Took Bà Nụ her couplet, and read it to her.\n"
+  )
 }
 
 test "--night picks the night" {
