@@ -30,7 +30,7 @@ pub const ember_turns = 3
 const ember_heat = 2
 
 // All the heat that a piece has yet to give, if it's burned to the end. The numbers are copied from
-// NOTES.md, so that a slip in the table above shows up.
+// README.md, so that a slip in the table above shows up.
 pub spec fn heat_left_in(piece: Piece) -> Int {
   match piece {
     :unlit(:straw, _) => 4 * 2
@@ -43,7 +43,7 @@ pub spec fn heat_left_in(piece: Piece) -> Int {
   }
 }
 
-// The heat that it takes to light a piece. These numbers are from NOTES.md too.
+// The heat that it takes to light a piece. These numbers are from README.md too.
 spec fn heat_needed_by(fuel: Fuel) -> Int {
   match fuel {
     :straw => 2
