@@ -67,9 +67,9 @@ happened.
 **The calls** are eight errands (!) and five stories (♪). Each of their steps takes a turn, as does
 each stretch of lane. An errand's last step puts a gift of fuel straight on your woodpile.
 
-**Undoing** only works at the fire. Each `u` takes back one more piece that you laid, took back or
-moved, and restores the stack, the woodpile and the picked pile, warmth and all. It goes back as far
-as the last turn that you spent, and no further. There's no redo.
+**Undoing** only works at the fire. A change is a piece laid, taken back or moved. Each `u` puts the
+stack, the woodpile and the picked pile back as they were before one more change, warmth and all.
+You can undo every change since the last turn that you spent, and none before it. There's no redo.
 
 ## What's proved
 `stet prove` shows that these rules hold for every input. They're about the game's state and not its
@@ -84,26 +84,28 @@ screen, and the next section says what they leave out.
   burning them, and no other turn does. They're graded by those counts, as described above.
 - **Your actions.** An action is refused just when the rules forbid it, and a refusal changes
   nothing. You can only tend the fire at home, and only move by one stretch of lane at a time. Each
-  turn that you spend burns the fire for exactly one turn, and a chore takes effect as its turn ends.
+  turn that you spend burns the fire for exactly one turn, and a chore takes effect as its turn
+  ends.
 - **Fuel.** Stacking takes no time, never loses a piece or makes one, and leaves the water and the
-  other pieces alone. Only an ember or an errand's gift adds to the heat that's left in the yard, and
-  a gift is just what the errand offers.
+  other pieces alone. Only an ember or an errand's gift adds to the heat that's left in the yard,
+  and a gift is just what the errand offers.
 - **A trip's times.** They're those of taking each call's remaining steps in order, by shortest
   walks, waiting where you're early, and then walking home. A call is skipped, or can't be added,
   just when its last step couldn't be taken before it closes. Going on with a trip spends one turn,
   unless you're home with no call left to do, and keeps to those times.
 - **A trip's cost.** Given how many turns you'll be away, the spare, lost and scorching turns are
-  exact, and so is "enough for the night". If you then top up at once, unless it's dawn, the cakes
-  are burnt by then just when the verdict was "burnt!".
+  exact, and so is "enough for the night", as long as nobody touches the fire or the pot. If you
+  then top up at once, unless it's dawn, the cakes are burnt by then just when the verdict was
+  "burnt!".
 - **Planning.** `p` doesn't change the night, and nor does any key on the trip page but `Space` and
   `g`.
 - **Undoing.** At the fire, each `u` puts the night and the picked pile back exactly as they were
   before one more change. It never changes the trip or the time, loses or makes fuel, or touches the
   fire while you're away. Spending a turn leaves nothing to undo.
 - **Messages.** Until dawn, a reply such as a refusal goes when a key spends a turn, changes the
-  stack or the trip, moves a pick or switches screens. Such a key can only bring "Undone." or "You're
-  home, with no call left to do.", of all the replies, and only when that's true. Otherwise a message
-  stays at least until a turn is spent or a reply takes its place.
+  stack or the trip, moves a pick or switches screens. The only replies that such a key can bring
+  are "Undone." and "You're home, with no call left to do.", each when it's true. Otherwise a
+  message stays at least until a turn is spent or a reply takes its place.
 - **The record.** It has one entry for each errand or story that you began, and no other, in the
   order that you began them. Each has the true time and place of your first step, and the number of
   steps that you took.
@@ -114,13 +116,15 @@ screen, and the next section says what they leave out.
 `stet test --scripts` checks the rest, on examples and on random play.
 
 - The proofs about planning, undoing and messages are of the keys themselves. That every other key
-  does its one action just once, `g` included, and changes the night in no other way, is only tested.
+  does its one action just once, `g` included, and changes the night in no other way, is only
+  tested.
 - The proofs about going on with a trip, and about the replies to `g`, suppose that the trip holds
   only this night's calls, each once. That's only tested, as is that `g` leaves the remaining calls
-  in the trip. So it's only tested that a whole trip comes true as it was shown.
+  in the trip. So it's only tested that a whole trip comes true as it was shown, and that `g` only
+  does what another key could have done.
 - All that's drawn or printed is only tested. That includes the forecast as it's shown, each piece's
-  "in 3", the way home, the lists of calls, a trip's waits, the record's wording and totals, and that
-  nothing runs off the screen.
+  "in 3", the way home, the lists of calls, a trip's waits, the record's wording and totals, and
+  that nothing runs off the screen.
 - Tests check what each message says, that a key's own message is the one shown, and that news goes
   with the next turn. They also check looking ahead, and that the pick follows its call.
 - Tests check how a night begins, where the lanes and places are, and the hours of the calls.
@@ -130,7 +134,8 @@ screen, and the next section says what they leave out.
   internal error, and the proofs above say nothing of a key that does. Any index or sum that the
   compiler can't prove safe is checked as the game runs.
 
-Nothing checks the pictures, or any colors but those of the messages and some of the warnings.
+Nothing checks the pictures, or any colors but those of the messages, the trip line's simmer and a
+few warnings.
 
 ## The code
 NOTES.md has the rules that must always hold, and the finer rules that this page leaves out. All of
